@@ -1,0 +1,23 @@
+// Rounds that are written out by hand, for the tests of several modules.
+import ./harmony { Lift, Tile }
+import ./round { Round }
+
+// Builds a round on the cradle chart. `melody` is as in "13.5", where a dot is a rest, and each
+// neighbor is a delay and a lift.
+pub fn round_of(melody: Str, neighbors: [(Size, Lift)]) -> Round {
+  var lifts: List<Lift> = [0]
+  for (_, lift) in neighbors { lifts.push(lift) }
+
+  var built = Round.silent(:cradle, melody.size, lifts)
+  for index, (delay, _) in neighbors { built.start_on(index + 1, delay) }
+  for place, written in melody.bytes {
+    if written != '.' { built.write(place, Tile(Int(written - '0'))) }
+  }
+
+  built
+}
+
+// The melody as `round_of` takes it.
+pub fn spelled(sung: Round) -> Text {
+  sung.melody.map(slot => if slot is some(tile) { "{tile}" } else { "." }).join("")
+}
