@@ -1,0 +1,99 @@
+// Finds where a round sounds sour, and traces each clash to its two tiles.
+import ./harmony { Gap, Pitch, gap_between }
+import ./round { Round }
+
+// One side of a clash: the house, the place in the melody of the tile that it's singing, and the
+// pitch that comes out.
+pub data Singer { house: Size, place: Size, pitch: Pitch }
+
+pub data Clash { beat: Size, first: Singer, second: Singer }
+
+pub fn Clash.gap(self) -> Gap { gap_between(@first.pitch, @second.pitch) }
+pub fn Clash.singers(self) -> [Singer; 2] { [@first, @second] }
+
+// The claims look forward from a tile to where it's heard. The code looks back from a beat.
+spec fn is_heard_on(round: Round, house: Int, place: Int, beat: Int) -> Bool {
+  0 <= house < round.houses()
+    and 0 <= place < round.beats()
+    and (place + round.delays[house]) % round.beats() == beat
+}
+
+spec fn is_singing(round: Round, singer: Singer, beat: Int) -> Bool {
+  is_heard_on(round, singer.house, singer.place, beat)
+    and round.melody[singer.place] is some(tile)
+    and singer.pitch == tile + round.lifts[singer.house]
+}
+
+// Two houses sing these two tiles on this beat, and the chart doesn't call their gap sweet.
+pub spec fn is_real(round: Round, clash: Clash) -> Bool {
+  clash.first.house < clash.second.house
+    and is_singing(round, clash.first, clash.beat)
+    and is_singing(round, clash.second, clash.beat)
+    and not round.chart.is_sweet(clash.gap())
+}
+
+pub spec fn is_harmonious(round: Round) -> Bool {
+  every clash: Clash { not is_real(round, clash) }
+}
+
+fn singer_on(round: Round, house: Size, beat: Size) -> Singer? {
+  require house < round.houses(), beat < round.beats()
+  claim if result is some(singer) { singer.house == house and is_singing(round, singer, beat) }
+  claim every singer: Singer {
+    if singer.house == house and is_singing(round, singer, beat) { result == singer }
+  }
+
+  Singer { house, place: round.place_sung(house, beat), pitch: try round.note(house, beat) }
+}
+
+fn clash_between(round: Round, beat: Size, one: Size, other: Size) -> Clash? {
+  require beat < round.beats(), one < other < round.houses()
+
+  first = try singer_on(round, one, beat)
+  second = try singer_on(round, other, beat)
+  clash = Clash { beat, first, second }
+  if round.chart.is_sweet(clash.gap()) { none } else { clash }
+}
+
+spec fn has_all_before(round: Round, found: [Clash], beat: Int, other: Int, one: Int) -> Bool {
+  every clash: Clash {
+    if is_real(round, clash)
+        and (clash.beat, clash.second.house, clash.first.house) < (beat, other, one) {
+      found.has(clash)
+    }
+  }
+}
+
+// Returns the clashes in the order that they're heard.
+pub fn find(round: Round) -> List<Clash> {
+  claim every clash in result { is_real(round, clash) }
+  claim every clash: Clash {
+    if is_real(round, clash) { result.has(clash) }
+  }
+
+  claim result.is_empty() == is_harmonious(round)
+
+  // There are always two tiles to blame, so the player is never told that one clashes with itself.
+  claim every clash in result { clash.first.place != clash.second.place }
+
+  var found = List<Clash>()
+  for beat in 0..round.beats() {
+    invariant has_all_before(round, found, beat, 0, 0)
+
+    for other in 0..round.houses() {
+      invariant has_all_before(round, found, beat, other, 0)
+
+      for one in 0..other {
+        invariant has_all_before(round, found, beat, other, one)
+
+        if clash_between(round, beat, one, other) is some(clash) { found.push(clash) }
+      }
+    }
+  }
+
+  found
+}
+
+// Whether this note was carried past the loop's end, to be heard near the start of the next time
+// round.
+pub fn Clash.is_carried_over(self, singer: Singer) -> Bool { singer.place > @beat }
