@@ -1,0 +1,120 @@
+// One puzzle in play: the player's round, and the tiles that are still in the tray.
+import ./clashes { is_harmonious }
+import ./harmony { Tile }
+import ./round { Round }
+
+pub type Board {
+  pub readonly round: Round,
+  pub readonly tray: List<Tile>,
+  // One working arrangement. There are usually others, and any of them wins.
+  pub readonly answer: Round,
+}
+  // The answer has no clash, and it's for this very street.
+  claim is_harmonious(@answer)
+  claim @answer.chart == @round.chart and @answer.lifts == @round.lifts
+  claim @answer.beats() == @round.beats()
+  // The answer uses exactly the tiles that the player has, whatever moves have been made.
+  claim every tile: Tile {
+    @tray.count(each => each == tile) + uses(@round.melody, tile) == uses(@answer.melody, tile)
+  }
+
+spec fn uses(melody: [Tile?], tile: Tile) -> Int { melody.count(slot => slot == tile) }
+
+// Makes a puzzle by tipping a working round's tiles into the tray. Returns none if it has a clash.
+pub fn Board.deal(answer: Round) -> Board? {
+  claim (result is not none) == is_harmonious(answer)
+  claim if result is some(dealt) {
+    dealt.answer == answer and every slot in dealt.round.melody { slot is none }
+  }
+
+  if not clashes.find(answer).is_empty() { return none }
+
+  var tray = List<Tile>()
+  for place, slot in answer.melody {
+    invariant every tile: Tile {
+      tray.count(each => each == tile) == uses(answer.melody[..place], tile)
+    }
+
+    if slot is some(tile) { tray.push(tile) }
+  }
+
+  tray.sort()
+  Board { round: Round.silent(answer.chart, answer.beats(), answer.lifts), tray, answer }
+}
+
+pub fn Board.is_asleep(self) -> Bool {
+  claim result
+    == (is_harmonious(@round)
+      and every tile: Tile { uses(@round.melody, tile) == uses(@answer.melody, tile) })
+
+  @tray.is_empty() and clashes.find(@round).is_empty()
+}
+
+// Whether this tile was dealt, wherever it is now.
+pub fn Board.has_tile(self, tile: Tile) -> Bool { @tray.has(tile) or @round.melody.has(tile) }
+
+// Returns the tile at this place, if there is one, to the tray.
+pub fn Board.take_back(edit self, place: Size) {
+  require place < @round.beats()
+  claim @round.melody == (old @round.melody).with_item_at(place, none)
+  claim @round.delays == old @round.delays and @answer == old @answer
+
+  tile = @round.melody[place] else return
+  @round.write(place, none)
+  @tray.push(tile)
+  @tray.sort()
+}
+
+// Puts a tile in the melody. It comes from the tray if it can, and the tile that it replaces goes
+// there. Otherwise it swaps with the next such tile to the right, so a melody can be typed over
+// another from left to right.
+pub fn Board.lay(edit self, place: Size, tile: Tile) {
+  require place < @round.beats(), @has_tile(tile)
+  claim @round.melody[place] == tile
+  claim @round.delays == old @round.delays and @answer == old @answer
+
+  replaced = @round.melody[place]
+  if replaced == tile { return }
+
+  if @tray.find(tile) is some(index) {
+    @tray.remove(index)
+    @round.write(place, tile)
+    if replaced is some(returned) { @tray.push(returned) }
+    @tray.sort()
+  } else {
+    source = next_place_of(@round.melody, tile, place)
+    @round.write(source, replaced)
+    @round.write(place, tile)
+  }
+}
+
+fn next_place_of(melody: [Tile?], tile: Tile, from: Size) -> Size {
+  require from < melody.size, melody.has(tile)
+  claim result < melody.size and melody[result] == tile
+
+  if melody[from..].find(tile) is some(distance) { return from + distance }
+  melody.find(tile) else panic("the melody has the tile")
+}
+
+pub fn Board.start_on(edit self, house: Size, beat: Size) {
+  require 0 < house < @round.houses(), 0 < beat < @round.beats()
+  claim @round.delays[house] == beat
+  claim @round.melody == old @round.melody and @answer == old @answer
+
+  @round.start_on(house, beat)
+}
+
+pub table Direction | step: Int {
+  earlier           | -1
+  later             | 1
+}
+
+// Slides a neighbor's marker to the next beat on which nobody starts, round the loop if need be.
+pub fn Board.slide(edit self, house: Size, direction: Direction) {
+  require 0 < house < @round.houses()
+
+  for distance in 1..@round.beats() {
+    beat = (@round.delays[house] + direction.step * distance).floor_mod(@round.beats())
+    if not @round.delays.has(beat) { return @start_on(house, beat) }
+  }
+}

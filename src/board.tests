@@ -1,0 +1,70 @@
+import random
+import ./samples { round_of, spelled }
+
+// The tray is 1 3 3 5 5, for six beats and three houses.
+fn sample() -> Board {
+  Board.deal(round_of("35135.", [(1, 0), (3, 2)])) else panic("the sample has a clash")
+}
+
+fn typed(edit board: Board, melody: Str) {
+  for place, written in melody.bytes {
+    if written == '.' { board.take_back(place) } else { board.lay(place, Tile(Int(written - '0'))) }
+  }
+}
+
+test "a deal gives nothing away, and a round with a clash isn't dealt" {
+  board = sample()
+  expect board.tray == [1, 3, 3, 5, 5] and spelled(board.round) == "......"
+  expect board.round.delays == [0, 1, 2]
+  expect Board.deal(round_of("12", [(1, 0)])) is none
+}
+
+test "a tile that's replaced or taken back returns to the tray" {
+  var board = sample()
+  typed(edit board, "53")
+  board.lay(0, 1)
+  expect spelled(board.round) == "13...." and board.tray == [3, 5, 5]
+  board.take_back(1)
+  board.take_back(2)
+  expect spelled(board.round) == "1....." and board.tray == [3, 3, 5, 5]
+}
+
+test "a tile that isn't in the tray is swapped from the right, or else from the start" {
+  var board = sample()
+  typed(edit board, "35135.")
+  board.lay(2, 3)
+  expect spelled(board.round) == "35315."
+  board.lay(5, 5)
+  expect spelled(board.round) == "3.3155"
+}
+
+test "any melody can be typed over any other" (seed: u32) {
+  var board = sample(), rng = random.new(seed), written = copy "13355.".bytes
+  for _ in 0..2 {
+    rng.shuffle(edit written)
+    typed(edit board, written.utf8_lossy())
+    expect spelled(board.round) == written.utf8_lossy() and board.tray.is_empty()
+  }
+}
+
+test "the street sleeps only when the tray is empty and nothing clashes" {
+  var board = sample()
+  expect not board.is_asleep()
+  typed(edit board, "33....")
+  expect clashes.find(board.round).is_empty() and not board.is_asleep()
+  typed(edit board, "33515.")
+  expect not board.is_asleep()
+  board.slide(2, :later)
+  expect board.is_asleep()
+}
+
+test "a marker hops over the others, and round the loop's end" {
+  var board = sample()
+  board.slide(1, :later)
+  expect board.round.delays == [0, 3, 2]
+  board.slide(2, :earlier)
+  board.slide(2, :earlier)
+  expect board.round.delays == [0, 3, 5]
+  board.slide(2, :later)
+  expect board.round.delays == [0, 3, 1]
+}
