@@ -1,0 +1,46 @@
+// Makes puzzles backward: it composes a round that works, and then tips its tiles into the tray.
+// Nothing here has to be trusted, since `Board.deal` refuses a round that has a clash.
+import random { Rng }
+import ./board { Board }
+import ./clashes
+import ./harmony { Tile, every_tile }
+import ./nights { Night }
+import ./round { Round }
+
+// A tray of nearly all one number would be dull.
+const max_copies = 2
+
+pub fn deal(night: Night, edit rng: Rng) -> Board {
+  loop {
+    answer = compose(night, edit rng) else continue
+    return Board.deal(answer) else panic("a composed round has no clash")
+  }
+}
+
+// Fills beats in a random order, each with a tile that fits. Returns none at a dead end.
+fn compose(night: Night, edit rng: Rng) -> Round? {
+  var draft = Round.silent(night.chart, night.beats, night.lifts)
+  for house in 1..draft.houses() { draft.start_on(house, 1 + rng.below(night.beats - 1)) }
+
+  var places: List<Size> = List.filled_by(night.beats, place => place), placed = 0
+  rng.shuffle(edit places)
+  for place in places {
+    fitting = every_tile.filter(tile => has_room_for(draft, tile) and fits(draft, place, tile))
+    chosen = rng.choice(fitting) else continue
+    draft.write(place, chosen)
+    placed += 1
+    if placed == night.tiles { return draft }
+  }
+
+  none
+}
+
+fn has_room_for(draft: Round, tile: Tile) -> Bool {
+  draft.melody.count(slot => slot == tile) < max_copies
+}
+
+fn fits(draft: Round, place: Size, tile: Tile) -> Bool {
+  var tried = copy draft
+  tried.write(place, tile)
+  clashes.find(tried).is_empty()
+}

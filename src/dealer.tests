@@ -1,0 +1,28 @@
+import ./nights
+
+test "every night deals its tray, and playing the answer puts the street to sleep" (seed: u32) {
+  var rng = random.new(seed)
+  for night in nights.all {
+    var dealt = deal(night, edit rng)
+    expect dealt.tray.size == night.tiles and dealt.round.beats() == night.beats
+    expect dealt.round.lifts == night.lifts and dealt.round.chart == night.chart
+    expect dealt.tray.all(tile => dealt.tray.count(each => each == tile) <= 2)
+
+    answer = copy dealt.answer
+    for house in 1..answer.houses() { dealt.start_on(house, answer.delays[house]) }
+    for place, slot in answer.melody {
+      if slot is some(tile) { dealt.lay(place, tile) }
+    }
+
+    expect dealt.is_asleep()
+  }
+}
+
+test "a seed repeats its tray, and other seeds give other trays" {
+  trays = [1, 1, 2, 3].map(seed => {
+    var rng = random.new(seed)
+    deal(nights.all[9], edit rng).tray
+  })
+
+  expect trays[0] == trays[1] and Set.of(trays).size == 3
+}

@@ -1,0 +1,29 @@
+// The nights, from the first to the last. Each visits a street whose round is a little harder.
+import ./harmony { Chart, Lift }
+
+pub data Night {
+  street: Text,
+  beats: Size,
+  tiles: Size,
+  // How far above the melody each house sings.
+  lifts: List<Lift>,
+  chart: Chart = :cradle,
+}
+
+pub const all: List<Night> = [
+  Night { street: "Two Cottages", beats: 4, tiles: 4, lifts: [0, 0] },
+  Night { street: "Pear Tree Row", beats: 6, tiles: 6, lifts: [0, 0] },
+  Night { street: "Steep Hill", beats: 6, tiles: 6, lifts: [0, 2] },
+  Night { street: "Three Chimneys", beats: 6, tiles: 5, lifts: [0, 2, 4] },
+  Night { street: "Belfry Yard", beats: 7, tiles: 7, lifts: [0, 3], chart: :bells },
+  Night { street: "Meadow End", beats: 8, tiles: 7, lifts: [0, 2, 4], chart: :meadow },
+  Night { street: "Lantern Lane", beats: 8, tiles: 7, lifts: [0, 0, 4] },
+  Night { street: "Whisper Alley", beats: 9, tiles: 7, lifts: [0, 0, 2], chart: :hush },
+  Night { street: "Orchard Terrace", beats: 10, tiles: 7, lifts: [0, 2, 0, 4], chart: :meadow },
+  Night { street: "The Long Street", beats: 12, tiles: 8, lifts: [0, 0, 2, 4] },
+]
+
+// A night's position in `all`.
+pub type Index = Size where it < 10
+
+expect all.size == 10
