@@ -3,6 +3,7 @@
 import random { Rng }
 import ./board { Board }
 import ./clashes
+import ./difficulty
 import ./harmony { Tile, every_tile }
 import ./nights { Night }
 import ./round { Round }
@@ -10,9 +11,13 @@ import ./round { Round }
 // A tray of nearly all one number would be dull.
 const max_copies = 2
 
+// Keeps composing until a tray is as hard as the night asks for.
 pub fn deal(night: Night, edit rng: Rng) -> Board {
+  (least, most) = night.effort
   loop {
     answer = compose(night, edit rng) else continue
+    effort = difficulty.effort(answer, most, edit rng) else continue
+    if effort < least { continue }
     return Board.deal(answer) else panic("a composed round has no clash")
   }
 }

@@ -26,3 +26,12 @@ test "a seed repeats its tray, and other seeds give other trays" {
 
   expect trays[0] == trays[1] and Set.of(trays).size == 3
 }
+
+test "the last night is much harder than the second, when they're measured afresh" {
+  var rng = random.new(1)
+  for _ in 0..3 {
+    early = difficulty.effort(deal(nights.all[1], edit rng).answer, 1000, edit rng)
+    late = difficulty.effort(deal(nights.all[9], edit rng).answer, 1000, edit rng)
+    expect early is some(few) and late is some(many) and many > 2 * few
+  }
+}

@@ -8,19 +8,49 @@ pub data Night {
   // How far above the melody each house sings.
   lifts: List<Lift>,
   chart: Chart = :cradle,
+  // The least and the most that `difficulty.effort` may say of a tray.
+  effort: (Size, Size),
 }
 
 pub const all: List<Night> = [
-  Night { street: "Two Cottages", beats: 4, tiles: 4, lifts: [0, 0] },
-  Night { street: "Pear Tree Row", beats: 6, tiles: 6, lifts: [0, 0] },
-  Night { street: "Steep Hill", beats: 6, tiles: 6, lifts: [0, 2] },
-  Night { street: "Three Chimneys", beats: 6, tiles: 5, lifts: [0, 2, 4] },
-  Night { street: "Belfry Yard", beats: 7, tiles: 7, lifts: [0, 3], chart: :bells },
-  Night { street: "Meadow End", beats: 8, tiles: 7, lifts: [0, 2, 4], chart: :meadow },
-  Night { street: "Lantern Lane", beats: 8, tiles: 7, lifts: [0, 0, 4] },
-  Night { street: "Whisper Alley", beats: 9, tiles: 7, lifts: [0, 0, 2], chart: :hush },
-  Night { street: "Orchard Terrace", beats: 10, tiles: 7, lifts: [0, 2, 0, 4], chart: :meadow },
-  Night { street: "The Long Street", beats: 12, tiles: 8, lifts: [0, 0, 2, 4] },
+  Night { street: "Two Cottages", beats: 4, tiles: 4, lifts: [0, 0], effort: (1, 6) },
+  Night { street: "Pear Tree Row", beats: 6, tiles: 6, lifts: [0, 0], effort: (5, 20) },
+  Night { street: "Steep Hill", beats: 6, tiles: 6, lifts: [0, 2], effort: (12, 35) },
+  Night { street: "Three Chimneys", beats: 6, tiles: 5, lifts: [0, 2, 4], effort: (15, 45) },
+  Night {
+    street: "Belfry Yard",
+    beats: 7,
+    tiles: 7,
+    lifts: [0, 3],
+    chart: :bells,
+    effort: (25, 60),
+  },
+  Night {
+    street: "Meadow End",
+    beats: 8,
+    tiles: 7,
+    lifts: [0, 2, 4],
+    chart: :meadow,
+    effort: (30, 70),
+  },
+  Night { street: "Lantern Lane", beats: 8, tiles: 7, lifts: [0, 0, 4], effort: (45, 100) },
+  Night {
+    street: "Whisper Alley",
+    beats: 9,
+    tiles: 7,
+    lifts: [0, 0, 2],
+    chart: :hush,
+    effort: (60, 130),
+  },
+  Night {
+    street: "Orchard Terrace",
+    beats: 10,
+    tiles: 7,
+    lifts: [0, 2, 0, 4],
+    chart: :meadow,
+    effort: (75, 160),
+  },
+  Night { street: "The Long Street", beats: 12, tiles: 8, lifts: [0, 0, 2, 4], effort: (100, 220) },
 ]
 
 // A night's position in `all`.
