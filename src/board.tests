@@ -1,10 +1,5 @@
 import random
-import ./samples { round_of, spelled }
-
-// The tray is 1 3 3 5 5, for six beats and three houses.
-fn sample() -> Board {
-  Board.deal(round_of("35135.", [(1, 0), (3, 2)])) else panic("the sample has a clash")
-}
+import ./samples { round_of, sample_board, spelled }
 
 fn typed(edit board: Board, melody: Str) {
   for place, written in melody.bytes {
@@ -13,14 +8,14 @@ fn typed(edit board: Board, melody: Str) {
 }
 
 test "a deal gives nothing away, and a round with a clash isn't dealt" {
-  board = sample()
+  board = sample_board()
   expect board.tray == [1, 3, 3, 5, 5] and spelled(board.round) == "......"
   expect board.round.delays == [0, 1, 2]
   expect Board.deal(round_of("12", [(1, 0)])) is none
 }
 
 test "a tile that's replaced or taken back returns to the tray" {
-  var board = sample()
+  var board = sample_board()
   typed(edit board, "53")
   board.lay(0, 1)
   expect spelled(board.round) == "13...." and board.tray == [3, 5, 5]
@@ -30,7 +25,7 @@ test "a tile that's replaced or taken back returns to the tray" {
 }
 
 test "a tile that isn't in the tray is swapped from the right, or else from the start" {
-  var board = sample()
+  var board = sample_board()
   typed(edit board, "35135.")
   board.lay(2, 3)
   expect spelled(board.round) == "35315."
@@ -39,7 +34,7 @@ test "a tile that isn't in the tray is swapped from the right, or else from the 
 }
 
 test "any melody can be typed over any other" (seed: u32) {
-  var board = sample(), rng = random.new(seed), written = copy "13355.".bytes
+  var board = sample_board(), rng = random.new(seed), written = copy "13355.".bytes
   for _ in 0..2 {
     rng.shuffle(edit written)
     typed(edit board, written.utf8_lossy())
@@ -48,7 +43,7 @@ test "any melody can be typed over any other" (seed: u32) {
 }
 
 test "the street sleeps only when the tray is empty and nothing clashes" {
-  var board = sample()
+  var board = sample_board()
   expect not board.is_asleep()
   typed(edit board, "33....")
   expect clashes.find(board.round).is_empty() and not board.is_asleep()
@@ -59,7 +54,7 @@ test "the street sleeps only when the tray is empty and nothing clashes" {
 }
 
 test "a marker hops over the others, and round the loop's end" {
-  var board = sample()
+  var board = sample_board()
   board.slide(1, :later)
   expect board.round.delays == [0, 3, 2]
   board.slide(2, :earlier)

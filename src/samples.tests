@@ -1,4 +1,5 @@
 // Rounds that are written out by hand, for the tests of several modules.
+import ./board { Board }
 import ./harmony { Lift, Tile }
 import ./round { Round }
 
@@ -20,4 +21,9 @@ pub fn round_of(melody: Str, neighbors: [(Size, Lift)]) -> Round {
 // The melody as `round_of` takes it.
 pub fn spelled(sung: Round) -> Text {
   sung.melody.map(slot => if slot is some(tile) { "{tile}" } else { "." }).join("")
+}
+
+// The tray is 1 3 3 5 5, for six beats and three houses.
+pub fn sample_board() -> Board {
+  Board.deal(round_of("35135.", [(1, 0), (3, 2)])) else panic("the sample has a clash")
 }

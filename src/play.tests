@@ -1,0 +1,40 @@
+import ./samples { sample_board, spelled }
+
+fn after(moves: [Move]) -> Play {
+  var played = Play.new(sample_board())
+  for move in moves { played.make(move) }
+  played
+}
+
+test "laying a tile or a rest moves the cursor on" {
+  played = after([:lay(3), :rest, :lay(5)])
+  expect spelled(played.board.round) == "3.5..." and played.cursor == 3
+}
+
+test "a tile that wasn't dealt is refused, with a notice that lasts for one move" {
+  played = after([:lay(2)])
+  expect played.board == sample_board() and played.cursor == 0
+  expect played.notice == :no_such_tile(2)
+  expect after([:lay(2), :down]).notice is none
+}
+
+test "erasing takes the tile under the cursor, or else the one before it" {
+  expect spelled(after([:lay(3), :lay(5), :erase]).board.round) == "3....."
+  expect spelled(after([:lay(3), :lay(5), :erase, :erase]).board.round) == "......"
+  left = Move.sideways(:earlier)
+  expect spelled(after([:lay(3), :lay(5), left, left, :erase]).board.round) == ".5...."
+}
+
+test "the arrows move the cursor on the first row, and a marker on the others" {
+  expect after([:sideways(:earlier)]).cursor == 5
+  slid = after([:up, :sideways(:later)])
+  expect slid.board.round.delays == [0, 1, 3] and slid.cursor == 0
+  expect after([:down, :lay(1)]).house == 0
+}
+
+test "no moves lose a tile, or take the cursor off the board" (moves: List<Move>) {
+  played = after(moves)
+  expect (played.board.tray + played.board.round.melody.filter_map(slot => slot)).sorted()
+    == [1, 3, 3, 5, 5]
+  expect played.cursor < 6 and played.house < 3
+}
