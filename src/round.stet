@@ -1,6 +1,6 @@
 // A round: one looping melody, and the houses that sing it. Only the melody is stored, and each
 // house's notes are worked out from it.
-import ./harmony { Chart, Lift, Pitch, Tile }
+import ./harmony { Chart, Gap, Lift, Pitch, Tile }
 
 // Houses and beats are counted from 0. The first house starts the round.
 pub type Round {
@@ -33,6 +33,9 @@ pub fn Round.silent(chart: Chart, beats: Size, lifts: [Lift]) -> Round {
 
 pub fn Round.beats(self) -> Size { @melody.size }
 pub fn Round.houses(self) -> Size { @lifts.size }
+
+// The highest tile at the highest lift, against the lowest tile as it's written.
+pub fn Round.widest_gap(self) -> Gap { 6 + (@lifts.max() else panic("there's a first house")) }
 
 // Returns the place in the melody that a house is singing on this beat.
 pub fn Round.place_sung(self, house: Size, beat: Size) -> Size {

@@ -1,0 +1,20 @@
+// What each key does.
+import extra/tui { Key }
+import ./app { Command }
+import ./harmony { Tile }
+
+pub fn command_for(key: Key) -> Command? {
+  match key {
+    :up => :move(:up)
+    :down => :move(:down)
+    :left => :move(:sideways(:earlier))
+    :right => :move(:sideways(:later))
+    :char(' ') => :move(:rest)
+    :backspace | :delete => :move(:erase)
+    :char('n') => :next_night
+    :char('p') => :previous_night
+    :enter => :carry_on
+    :char(typed) => :move(:lay(try Tile.of(try typed.to_digit(10))))
+    else => none
+  }
+}
