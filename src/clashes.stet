@@ -11,6 +11,14 @@ pub data Clash { beat: Size, first: Singer, second: Singer }
 pub fn Clash.gap(self) -> Gap { gap_between(@first.pitch, @second.pitch) }
 pub fn Clash.singers(self) -> [Singer; 2] { [@first, @second] }
 
+pub fn Clash.has_house(self, house: Size) -> Bool {
+  house == @first.house or house == @second.house
+}
+
+pub fn Clash.has_place(self, place: Size) -> Bool {
+  place == @first.place or place == @second.place
+}
+
 // The claims look forward from a tile to where it's heard. The code looks back from a beat.
 spec fn is_heard_on(round: Round, house: Int, place: Int, beat: Int) -> Bool {
   0 <= house < round.houses()

@@ -11,6 +11,7 @@ pub fn command_for(key: Key) -> Command? {
     :right => :move(:sideways(:later))
     :char(' ') => :move(:rest)
     :backspace | :delete => :move(:erase)
+    :tab => :move(:trace_next)
     :char('n') => :next_night
     :char('p') => :previous_night
     :enter => :carry_on

@@ -1,9 +1,10 @@
 // The few lines under the tray, which say how things stand.
 import extra/tui { Run, Style }
 import ./app { App }
-import ./clashes
+import ./clashes { Clash, Singer }
 import ./nights
 import ./play { Notice }
+import ./round { Round }
 import ./theme
 
 pub type Line = List<Run>
@@ -15,11 +16,7 @@ pub fn of(state: App) -> List<Line> {
   if played.board.is_asleep() { return good_night(state) }
   if played.notice is some(notice) { return [line(notice_text(notice), theme.lamp)] }
 
-  found = clashes.find(played.board.round)
-  if not found.is_empty() {
-    return [line(found.size.with_noun("clash", "clashes"), theme.sour)]
-  }
-
+  if played.traced() is some(clash) { return explanation(played.board.round, clash) }
   if played.house > 0 {
     return [line("← and → slide the beat on which {theme.residents[played.house]} joins in.")]
   }
@@ -34,6 +31,33 @@ pub fn of(state: App) -> List<Line> {
 
   left = played.board.tray.size.with_noun("tile", "tiles")
   [line("All sweet so far, with {left} to go.", theme.sweet)]
+}
+
+fn explanation(sung: Round, clash: Clash) -> List<Line> {
+  found = clashes.find(sung)
+  number = 1 + (found.find(clash) else panic("the traced clash is one of the round's"))
+  notes = "{clash.first.pitch} against {clash.second.pitch} is a gap of {clash.gap()}"
+  var lines: List<Line> = [
+    line("Clash {number} of {found.size}, on beat {clash.beat + 1}: {notes}.", theme.sour),
+  ]
+  if found.size > 1 {
+    lines[0].push(Run { text: " Tab shows the next.", style: theme.faint })
+  }
+
+  for index, singer in clash.singers() {
+    letter = line(theme.trace_letters[index], theme.trace)
+    lines.push(letter + line(" {origin(sung, clash, singer)}"))
+  }
+
+  lines
+}
+
+fn origin(sung: Round, clash: Clash, singer: Singer) -> Text {
+  tile = sung.melody[singer.place] else panic("a clash is between two tiles")
+  var text = "{theme.residents[singer.house]} sings the {tile} from beat {singer.place + 1}"
+  if singer.pitch != tile { text.add(", raised to {singer.pitch}") }
+  if clash.is_carried_over(singer) { text.add(", carried round the loop's end") }
+  text + "."
 }
 
 fn notice_text(notice: Notice) -> Text {

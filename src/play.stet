@@ -1,5 +1,6 @@
 // A board and the player's hand on it: where the cursor is, and what each move does.
 import ./board { Board, Direction }
+import ./clashes { Clash }
 import ./harmony { Tile }
 
 pub type Move =
@@ -10,6 +11,7 @@ pub type Move =
   | lay(Tile)
   | rest
   | erase
+  | trace_next
 
 // What the last move has to tell the player.
 pub type Notice = no_such_tile(Tile)
@@ -20,17 +22,25 @@ pub type Play {
   pub readonly house: Size = 0,
   pub readonly cursor: Size = 0,
   pub readonly notice: Notice? = none,
+  // The place that was last worked on. After a tile is laid, that's the one behind the cursor.
+  touched: Size = 0,
+  // The clash that the player has stepped to. Any other move lets go of it.
+  chosen: Clash? = none,
 }
 
 pub fn Play.new(take dealt: Board) -> Play { Play { board: dealt } }
 
 pub fn Play.make(edit self, move: Move) {
   @notice = none
+  if move is not :trace_next { @chosen = none }
   match move {
     :up => @house = (@house - 1).floor_mod(@board.round.houses())
     :down => @house = (@house + 1) % @board.round.houses()
     :sideways(direction) if @house > 0 => @board.slide(@house, direction)
-    :sideways(direction) => @step(direction)
+    :sideways(direction) => {
+      @step(direction)
+      @touched = @cursor
+    }
     :lay(tile) if not @board.has_tile(tile) => @notice = :no_such_tile(tile)
     :lay(tile) => {
       @board.lay(@cursor, tile)
@@ -41,12 +51,36 @@ pub fn Play.make(edit self, move: Move) {
       @step(:later)
     }
     :erase => @erase()
+    :trace_next => @trace_next()
   }
+}
+
+// Returns the clash to explain: the one that was chosen, or else one that the player is working on.
+pub fn Play.traced(self) -> Clash? {
+  claim if result is some(clash) { clashes.is_real(@board.round, clash) }
+  claim (result is none) == clashes.is_harmonious(@board.round)
+
+  found = clashes.find(@board.round)
+  found.first_where(clash => clash == @chosen)
+    else found.first_where(clash => @is_working_on(clash))
+    else found.first()
+}
+
+fn Play.is_working_on(self, clash: Clash) -> Bool {
+  if @house > 0 { clash.has_house(@house) } else { clash.has_place(@touched) }
+}
+
+fn Play.trace_next(edit self) {
+  shown = @traced() else return
+  found = clashes.find(@board.round)
+  index = found.find(shown) else panic("the traced clash is one of the round's")
+  @chosen = found[(index + 1) % found.size]
 }
 
 // Working on the melody always selects its row, so that the arrows go on to move the cursor.
 fn Play.step(edit self, direction: Direction) {
   @house = 0
+  @touched = @cursor
   @cursor = (@cursor + direction.step).floor_mod(@board.round.beats())
 }
 

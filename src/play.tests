@@ -38,3 +38,25 @@ test "no moves lose a tile, or take the cursor off the board" (moves: List<Move>
     == [1, 3, 3, 5, 5]
   expect played.cursor < 6 and played.house < 3
 }
+
+// The 1 clashes with the first 5 on the loop's first beat, and with the other 5 on its second.
+const two_clashes: List<Move> = [:lay(1), :rest, :lay(3), :lay(3), :lay(5), :lay(5)]
+
+test "stepping visits every clash in turn, and comes back to the first" (moves: List<Move>) {
+  var played = after(two_clashes + moves), seen = List<Clash>()
+  found = clashes.find(played.board.round)
+  first = played.traced()
+  for _ in found {
+    seen.push(played.traced() else panic("there's a clash"))
+    played.make(:trace_next)
+  }
+
+  expect found.all(clash => seen.has(clash)) and played.traced() == first
+}
+
+test "the traced clash follows the tile that was just laid, the cursor, or the selected house" {
+  left = Move.sideways(:earlier)
+  expect after(two_clashes).traced()?.beat == 1
+  expect after(two_clashes + [left, left]).traced()?.beat == 0
+  expect after(two_clashes + [left, left, :down]).traced()?.beat == 1
+}

@@ -10,6 +10,7 @@ pub const left_edge = 13
 const beat_width = 5
 
 fn column_of(beat: Size) -> Int { left_edge + beat * beat_width }
+fn row_of(top: Int, house: Size) -> Int { top + 2 + 2 * house }
 
 // The beats' numbers, two rows for each house, and a row that marks the sour beats.
 pub fn height(sung: Round) -> Int { 2 * sung.houses() + 2 }
@@ -26,11 +27,28 @@ pub fn draw(edit frame: Frame, top: Int, played: Play) {
   }
 
   for house in 0..sung.houses() {
-    row = top + 2 + 2 * house
+    row = row_of(top, house)
     draw_name(edit frame, row, played, house)
     draw_marker(edit frame, row - 1, played, house)
     for beat in 0..sung.beats() { draw_note(edit frame, row, sung, found, house, beat) }
     draw_cursor(edit frame, row, played, house)
+  }
+
+  if played.traced() is some(clash) { draw_trace(edit frame, top, clash) }
+}
+
+// Letters the two notes that clash, and the two tiles in the melody that they come from.
+fn draw_trace(edit frame: Frame, top: Int, clash: Clash) {
+  frame.put(
+    column_of(clash.beat) + 1,
+    top,
+    "{clash.beat + 1}".pad_start(2) + " ",
+    theme.block(theme.sour),
+  )
+  for index, singer in clash.singers() {
+    letter = theme.trace_letters[index]
+    frame.put(column_of(singer.place) + 2, row_of(top, 0) - 1, letter, theme.trace)
+    frame.put(column_of(clash.beat) + 2, row_of(top, singer.house) - 1, letter, theme.trace)
   }
 }
 
@@ -62,9 +80,7 @@ fn draw_note(edit frame: Frame, row: Int, sung: Round, found: [Clash], house: Si
     else return frame.put(column, row, " · ", theme.faint)
 
   number = "{pitch}".pad_start(2)
-  if found.any(
-    clash => clash.beat == beat and clash.singers().any(singer => singer.house == house)
-  ) {
+  if found.any(clash => clash.beat == beat and clash.has_house(house)) {
     frame.put(column, row, "{number}!", theme.block(theme.sour))
   } else {
     frame.put(column, row, "{number} ", theme.block(theme.of_tile(tile)))

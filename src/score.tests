@@ -8,14 +8,14 @@ fn drawn(moves: [Move]) -> Text {
   frame.text().lines().map(line => line.trim_end()).join("\n")
 }
 
-test "each row shows its marker, the melody's echo and the cursor's, and its clashes" {
+test "each row shows its marker, the melody's echo and the cursor's, and traces a clash" {
   expect drawn([:lay(1), :lay(3), :rest, :rest, :rest, :lay(5)]) == """
         beat       1    2    3    4    5    6
-                  ▼───────────────────────────
+                  ▼A────────────────────────B─
       > Ada      [ 1 ]  3    ·    ·    ·    5
-                  ┄┄┄┄┄▼──────────────────────
+                  ┄┄┄┄┄▼A─────────────────────
         Bo         5  ( 1!)  3    ·    ·    ·
-                  ┄┄┄┄┄┄┄┄┄┄▼─────────────────
+                  ┄┄┄┄┄┄B┄┄┄▼─────────────────
         Cleo +2    ·    7! ( 3 )  5    ·    ·
                         ×
     """

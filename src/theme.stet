@@ -17,6 +17,10 @@ pub const lamp = ink(221)
 pub const sweet = ink(114)
 pub const sour = ink(203)
 
+// The two tiles of the clash that's being traced get the same letters in the rows and in the text.
+pub const trace_letters: List<Text> = ["A", "B"]
+pub const trace = block(ink(231))
+
 // A tile keeps its color in every echo, whatever pitch it's raised to. Red is kept for clashes.
 const tile_colors: [u8; 7] = [117, 151, 229, 183, 80, 223, 147]
 

@@ -59,7 +59,12 @@ fn draw_page(edit page: Frame, state: App) {
   draw_chart(edit page, tray_top, played)
   for index, line in messages.of(state) { page.put_row(2, tray_top + 3 + index, line) }
 
-  page.put(2, page_height - 1, "1-7 lay  Space rest  Arrows move  n/p night  q quit", theme.faint)
+  page.put(
+    2,
+    page_height - 1,
+    "1-7 lay  Space rest  Arrows move  Tab clash  n/p night  q quit",
+    theme.faint,
+  )
 }
 
 // Each night has a lamp, which goes out when its street is asleep.
