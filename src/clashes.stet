@@ -1,5 +1,5 @@
 // Finds where a round sounds sour, and traces each clash to its two tiles.
-import ./harmony { Gap, Pitch, gap_between }
+import ./harmony { Gap, Pitch, Tile, gap_between }
 import ./round { Round }
 
 // One side of a clash: the house, the place in the melody of the tile that it's singing, and the
@@ -105,3 +105,12 @@ pub fn find(round: Round) -> List<Clash> {
 // Whether this note was carried past the loop's end, to be heard near the start of the next time
 // round.
 pub fn Clash.is_carried_over(self, singer: Singer) -> Bool { singer.place > @beat }
+
+// Whether this tile would agree with everything that it and its echoes meet, if it were laid here.
+pub fn fits(round: Round, place: Size, tile: Tile) -> Bool {
+  require place < round.beats()
+
+  var tried = copy round
+  tried.write(place, tile)
+  not find(tried).any(clash => clash.has_place(place))
+}

@@ -65,3 +65,9 @@ test "the clashes are those heard when the round is written out in full" (
 
   expect find(sung).map(c => (Int(c.beat), Int(c.first.place), Int(c.second.place))) == heard
 }
+
+test "a tile fits if it causes no clash, whatever else is wrong" {
+  sung = round_of("12..3.", [(1, 0)])
+  expect harmony.every_tile.filter(tile => fits(sung, 3, tile)) == [1, 3, 5, 7]
+  expect harmony.every_tile.filter(tile => fits(sung, 5, tile)) == [1, 3, 5]
+}

@@ -30,7 +30,8 @@ fn compose(night: Night, edit rng: Rng) -> Round? {
   var places: List<Size> = List.filled_by(night.beats, place => place), placed = 0
   rng.shuffle(edit places)
   for place in places {
-    fitting = every_tile.filter(tile => has_room_for(draft, tile) and fits(draft, place, tile))
+    fitting =
+      every_tile.filter(tile => has_room_for(draft, tile) and clashes.fits(draft, place, tile))
     chosen = rng.choice(fitting) else continue
     draft.write(place, chosen)
     placed += 1
@@ -42,10 +43,4 @@ fn compose(night: Night, edit rng: Rng) -> Round? {
 
 fn has_room_for(draft: Round, tile: Tile) -> Bool {
   draft.melody.count(slot => slot == tile) < max_copies
-}
-
-fn fits(draft: Round, place: Size, tile: Tile) -> Bool {
-  var tried = copy draft
-  tried.write(place, tile)
-  clashes.find(tried).is_empty()
 }

@@ -2,6 +2,7 @@
 import extra/term_ui as ui
 import extra/tui { Frame }
 import ./app { App }
+import ./clashes
 import ./keys
 import ./messages
 import ./play { Play }
@@ -84,9 +85,17 @@ fn draw_title(edit page: Frame, state: App) {
 
 fn draw_tray(edit page: Frame, top: Int, played: Play) {
   page.put(4, top, "tray", theme.faint)
-  if played.board.tray.is_empty() { page.put(score.left_edge + 1, top, "empty", theme.faint) }
+  if played.board.tray.is_empty() {
+    return page.put(score.left_edge + 1, top, "empty", theme.faint)
+  }
+
+  page.put(4, top + 1, "fits [ ]", theme.faint)
   for index, tile in played.board.tray {
-    page.put(score.left_edge + 1 + 4 * index, top, " {tile} ", theme.block(theme.of_tile(tile)))
+    column = score.left_edge + 1 + 4 * index
+    page.put(column, top, " {tile} ", theme.block(theme.of_tile(tile)))
+    if clashes.fits(played.board.round, played.cursor, tile) {
+      page.put(column + 1, top + 1, "✓", theme.sweet)
+    }
   }
 }
 

@@ -69,3 +69,10 @@ test "a screen of any size can be drawn, and a small one says what it needs" (
   expect screen.contains("q quit") or columns < 31 or rows < 2
   expect screen.contains("The Long Street") == (columns >= 80 and rows >= 24)
 }
+
+test "the tray ticks the tiles that would fit at the cursor" {
+  var state = App.new(1, 0)
+  expect state.current().board.tray == [1, 4, 6, 6]
+  expect screen_after(edit state, "").contains("fits [ ]   ✓   ✓   ✓   ✓ ")
+  expect screen_after(edit state, "1").contains("fits [ ]       ✓   ✓  ")
+}
