@@ -6,6 +6,7 @@ import ./play { Move, Play }
 
 pub type Command =
   | move(Move)
+  | new_tray
   | next_night
   | previous_night
   // Goes on to a street that's still awake, once this one is asleep.
@@ -40,6 +41,7 @@ pub fn App.next_awake(self) -> nights.Index? {
 pub fn App.obey(edit self, command: Command) {
   match command {
     :move(move) => @plays[@index].make(move)
+    :new_tray => @plays[@index].swap_tray(dealer.deal(nights.all[@index], edit @rng))
     :next_night => @index = (@index + 1) % @plays.size
     :previous_night => @index = (@index - 1).floor_mod(@plays.size)
     :carry_on => if @next_awake() is some(index) { @index = index }

@@ -27,3 +27,14 @@ test "carrying on waits for sleep, and visits every street that's still awake" (
   expect visited == [7, 8, 9, 0, 1, 2, 3, 4, 5, 6]
   expect state.next_awake() is none and state.index == 6
 }
+
+test "a new tray starts the night afresh, and undo brings the old one back" {
+  var state = App.new(1, 9)
+  state.obey(:move(:lay(state.current().board.tray[0])))
+  before = copy state.current().board
+  state.obey(:new_tray)
+  expect state.current().board.answer != before.answer
+  expect state.current().board.tray.size == 8 and state.current().cursor == 0
+  state.obey(:move(:undo))
+  expect state.current().board == before
+}

@@ -12,6 +12,9 @@ pub fn command_for(key: Key) -> Command? {
     :char(' ') => :move(:rest)
     :backspace | :delete => :move(:erase)
     :tab => :move(:trace_next)
+    :char('c') => :move(:clear)
+    :char('u') => :move(:undo)
+    :char('t') => :new_tray
     :char('n') => :next_night
     :char('p') => :previous_night
     :enter => :carry_on

@@ -11,10 +11,14 @@ pub type Move =
   | lay(Tile)
   | rest
   | erase
+  | clear
+  | undo
   | trace_next
 
 // What the last move has to tell the player.
 pub type Notice = no_such_tile(Tile)
+
+type Snapshot { board: Board, house: Size, cursor: Size }
 
 pub type Play {
   pub readonly board: Board,
@@ -26,13 +30,30 @@ pub type Play {
   touched: Size = 0,
   // The clash that the player has stepped to. Any other move lets go of it.
   chosen: Clash? = none,
+  // How things stood before each change to the board. The app is copied for every key, so these are
+  // shared.
+  past: List<Frozen<Snapshot>> = [],
 }
 
 pub fn Play.new(take dealt: Board) -> Play { Play { board: dealt } }
 
 pub fn Play.make(edit self, move: Move) {
+  before = @snapshot()
   @notice = none
   if move is not :trace_next { @chosen = none }
+  @apply(move)
+  if move is not :undo and @board != before.board { @past.push(Frozen.of(before)) }
+}
+
+// Starts again on another tray. That can be undone too.
+pub fn Play.swap_tray(edit self, take dealt: Board) {
+  @past.push(Frozen.of(@snapshot()))
+  self = Play { board: dealt, past: @past }
+}
+
+fn Play.snapshot(self) -> Snapshot { Snapshot { board: @board, house: @house, cursor: @cursor } }
+
+fn Play.apply(edit self, move: Move) {
   match move {
     :up => @house = (@house - 1).floor_mod(@board.round.houses())
     :down => @house = (@house + 1) % @board.round.houses()
@@ -51,6 +72,8 @@ pub fn Play.make(edit self, move: Move) {
       @step(:later)
     }
     :erase => @erase()
+    :clear => @clear()
+    :undo => @undo()
     :trace_next => @trace_next()
   }
 }
@@ -89,4 +112,16 @@ fn Play.erase(edit self) {
   @house = 0
   if @board.round.melody[@cursor] is none { @step(:earlier) }
   @board.take_back(@cursor)
+}
+
+// The markers stay, since the player may want to try another melody against them.
+fn Play.clear(edit self) {
+  for place in 0..@board.round.beats() { @board.take_back(place) }
+  (@house, @cursor) = (0, 0)
+}
+
+fn Play.undo(edit self) {
+  earlier = @past.pop() else return
+  (@board, @house, @cursor, @touched) =
+    (earlier.board, earlier.house, earlier.cursor, earlier.cursor)
 }

@@ -60,3 +60,30 @@ test "the traced clash follows the tile that was just laid, the cursor, or the s
   expect after(two_clashes + [left, left]).traced()?.beat == 0
   expect after(two_clashes + [left, left, :down]).traced()?.beat == 1
 }
+
+test "clearing returns every tile, and leaves the markers" {
+  played = after(two_clashes + [:up, :sideways(:later), :clear])
+  expect played.board.tray == [1, 3, 3, 5, 5] and played.board.round.delays == [0, 1, 3]
+  expect played.cursor == 0 and played.house == 0
+}
+
+test "undo goes back through each change to the board, and stops at the deal" (moves: List<Move>) {
+  var played = after([]), boards: List<Board> = [played.board]
+  for move in moves.filter(move => move is not :undo) {
+    played.make(move)
+    boards.push(played.board)
+  }
+
+  boards.dedup()
+  for earlier in boards.reversed() {
+    expect played.board == earlier
+    played.make(:undo)
+  }
+
+  expect played.board == sample_board()
+}
+
+test "undo puts the cursor back where the change was made" {
+  expect after([:lay(1), :lay(3), :sideways(:later), :undo]).cursor == 1
+  expect after([:up, :sideways(:later), :down, :undo]).house == 2
+}
