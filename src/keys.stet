@@ -14,6 +14,7 @@ pub fn command_for(key: Key) -> Command? {
     :tab => :move(:trace_next)
     :char('c') => :move(:clear)
     :char('u') => :move(:undo)
+    :char('h') => :move(:hint)
     :char('t') => :new_tray
     :char('n') => :next_night
     :char('p') => :previous_night

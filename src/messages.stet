@@ -63,6 +63,11 @@ fn origin(sung: Round, clash: Clash, singer: Singer) -> Text {
 fn notice_text(notice: Notice) -> Text {
   match notice {
     :no_such_tile(tile) => "There's no {tile} among tonight's tiles."
+    :hinted(:start_on(house, beat)) => "No melody worked with those markers, so {theme.residents[house]} now joins on beat {beat + 1}."
+    :hinted(:take_back(place, tile)) =>
+      "Those tiles couldn't all stay, so the {tile} on beat {place + 1} is back in the tray."
+    :hinted(:lay(place, tile)) =>
+      "The {tile} can go on beat {place + 1}. The rest can be finished from here."
   }
 }
 

@@ -2,6 +2,7 @@
 import ./board { Board, Direction }
 import ./clashes { Clash }
 import ./harmony { Tile }
+import ./hints { Hint }
 
 pub type Move =
   | up
@@ -13,10 +14,11 @@ pub type Move =
   | erase
   | clear
   | undo
+  | hint
   | trace_next
 
 // What the last move has to tell the player.
-pub type Notice = no_such_tile(Tile)
+pub type Notice = no_such_tile(Tile) | hinted(Hint)
 
 type Snapshot { board: Board, house: Size, cursor: Size }
 
@@ -74,6 +76,7 @@ fn Play.apply(edit self, move: Move) {
     :erase => @erase()
     :clear => @clear()
     :undo => @undo()
+    :hint => @take_hint()
     :trace_next => @trace_next()
   }
 }
@@ -124,4 +127,15 @@ fn Play.undo(edit self) {
   earlier = @past.pop() else return
   (@board, @house, @cursor, @touched) =
     (earlier.board, earlier.house, earlier.cursor, earlier.cursor)
+}
+
+// Makes the hint's move for the player, and puts the cursor where it happened.
+fn Play.take_hint(edit self) {
+  hint = hints.next(@board) else return
+  hint.follow(edit @board)
+  @notice = :hinted(hint)
+  match hint {
+    :start_on(house, _) => @house = house
+    :take_back(place, _) | :lay(place, _) => (@house, @cursor, @touched) = (0, place, place)
+  }
 }

@@ -63,7 +63,7 @@ fn draw_page(edit page: Frame, state: App) {
   page.put(
     2,
     page_height - 1,
-    "1-7 lay  Space rest  Arrows move  Tab clash  u undo  n/p night  q quit",
+    "1-7 lay  Space rest  Arrows move  Tab clash  u undo  h hint  q quit",
     theme.faint,
   )
 }

@@ -76,3 +76,14 @@ test "the tray ticks the tiles that would fit at the cursor" {
   expect screen_after(edit state, "").contains("fits [ ]   ✓   ✓   ✓   ✓ ")
   expect screen_after(edit state, "1").contains("fits [ ]       ✓   ✓  ")
 }
+
+test "a hint makes one move, says what it was, and can be undone" {
+  var state = App.new(1, 0)
+  dealt = copy state.current().board
+  expect screen_after(edit state, "h").contains("The 1 can go on beat 1.")
+  expect state.current().board.tray == [4, 6, 6]
+  _ = screen_after(edit state, "u")
+  expect state.current().board == dealt
+  expect screen_after(edit state, "1466h").contains("couldn't all stay")
+  expect screen_after(edit state, "hhhhhhhh").contains("The street falls asleep.")
+}
