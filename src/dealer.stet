@@ -7,6 +7,7 @@ import ./difficulty
 import ./harmony { Tile, every_tile }
 import ./nights { Night }
 import ./round { Round }
+import ./solver
 
 // A tray of nearly all one number would be dull.
 const max_copies = 2
@@ -16,9 +17,19 @@ pub fn deal(night: Night, edit rng: Rng) -> Board {
   (least, most) = night.effort
   loop {
     answer = compose(night, edit rng) else continue
-    effort = difficulty.effort(answer, most, edit rng) else continue
+    var dealt = Board.deal(answer) else panic("a composed round has no clash")
+    if night.needs_sliding { scatter_markers(edit dealt, edit rng) }
+
+    effort = difficulty.effort(dealt, most, edit rng) else continue
     if effort < least { continue }
-    return Board.deal(answer) else panic("a composed round has no clash")
+    if night.needs_sliding and solver.closest_melody(dealt) is not none { continue }
+    return dealt
+  }
+}
+
+fn scatter_markers(edit dealt: Board, edit rng: Rng) {
+  for house in 1..dealt.round.houses() {
+    dealt.start_on(house, 1 + rng.below(dealt.round.beats() - 1))
   }
 }
 

@@ -7,6 +7,7 @@ test "every night deals its tray, and playing the answer puts the street to slee
     expect dealt.tray.size == night.tiles and dealt.round.beats() == night.beats
     expect dealt.round.lifts == night.lifts and dealt.round.chart == night.chart
     expect dealt.tray.all(tile => dealt.tray.count(each => each == tile) <= 2)
+    if night.needs_sliding { expect solver.closest_melody(dealt) is none }
 
     answer = copy dealt.answer
     for house in 1..answer.houses() { dealt.start_on(house, answer.delays[house]) }
@@ -30,8 +31,8 @@ test "a seed repeats its tray, and other seeds give other trays" {
 test "the last night is much harder than the second, when they're measured afresh" {
   var rng = random.new(1)
   for _ in 0..3 {
-    early = difficulty.effort(deal(nights.all[1], edit rng).answer, 1000, edit rng)
-    late = difficulty.effort(deal(nights.all[9], edit rng).answer, 1000, edit rng)
+    early = difficulty.effort(deal(nights.all[1], edit rng), 1000, edit rng)
+    late = difficulty.effort(deal(nights.all[9], edit rng), 1000, edit rng)
     expect early is some(few) and late is some(many) and many > 2 * few
   }
 }

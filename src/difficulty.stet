@@ -1,6 +1,7 @@
 // Measures how hard a tray is, by letting a clumsy player loose on it. Trays of the same size vary
 // from solved by accident to nearly hopeless, so size alone says little.
 import random { Rng }
+import ./board { Board }
 import ./clashes
 import ./round { Round }
 
@@ -12,20 +13,20 @@ const slide_share = 0.25
 // It keeps a move that makes things worse with this chance, for each clash that the move adds.
 const patience = 0.08
 
-// Returns the median number of moves that it takes to put these tiles back in a working order, or
+// Returns the median number of moves that it takes to find a working arrangement, or
 // none if that's over `limit`.
-pub fn effort(answer: Round, limit: Size, edit rng: Rng) -> Size? {
+pub fn effort(dealt: Board, limit: Size, edit rng: Rng) -> Size? {
   var counts = List<Size>()
   for _ in 0..attempts {
-    if moves_to_solve(answer, limit, edit rng) is some(moves) { counts.push(moves) }
+    if moves_to_solve(dealt, limit, edit rng) is some(moves) { counts.push(moves) }
   }
 
   counts.sort()
   counts.get(attempts / 2)
 }
 
-fn moves_to_solve(answer: Round, limit: Size, edit rng: Rng) -> Size? {
-  var current = scrambled(answer, edit rng), clash_count = clashes.find(current).size
+fn moves_to_solve(dealt: Board, limit: Size, edit rng: Rng) -> Size? {
+  var current = scrambled(dealt, edit rng), clash_count = clashes.find(current).size
   for moves in 0..=limit {
     if clash_count == 0 { return moves }
 
@@ -41,8 +42,8 @@ fn moves_to_solve(answer: Round, limit: Size, edit rng: Rng) -> Size? {
 }
 
 // The answer's tiles in a random order, with the markers where a player finds them.
-fn scrambled(answer: Round, edit rng: Rng) -> Round {
-  var melody = copy answer.melody, start = Round.silent(answer.chart, answer.beats(), answer.lifts)
+fn scrambled(dealt: Board, edit rng: Rng) -> Round {
+  var melody = copy dealt.answer.melody, start = copy dealt.round
   rng.shuffle(edit melody)
   for place, slot in melody { start.write(place, slot) }
   start

@@ -25,12 +25,20 @@ pub fn of(state: App) -> List<Line> {
     return [
       line("Type a tile's number to lay it. Each neighbor echoes it later, at the ( )."),
       line("Use every tile, so that notes on the same beat are a sweet gap apart."),
-      line("↓ picks a neighbor, whose starting marker you can slide."),
+      sliding_advice(state.night()),
     ]
   }
 
   left = played.board.tray.size.with_noun("tile", "tiles")
   [line("All sweet so far, with {left} to go.", theme.sweet)]
+}
+
+fn sliding_advice(night: nights.Night) -> Line {
+  if night.needs_sliding {
+    line("Tonight the markers began where no melody works. ↓ picks one to slide.", theme.lamp)
+  } else {
+    line("↓ picks a neighbor, whose starting marker you can slide.")
+  }
 }
 
 fn explanation(sung: Round, clash: Clash) -> List<Line> {

@@ -87,3 +87,9 @@ test "a hint makes one move, says what it was, and can be undone" {
   expect screen_after(edit state, "1466h").contains("couldn't all stay")
   expect screen_after(edit state, "hhhhhhhh").contains("The street falls asleep.")
 }
+
+test "a night on which a marker has to move says so, and its first hint moves one" {
+  var state = App.new(1, 2)
+  expect screen_after(edit state, "").contains("began where no melody works")
+  expect screen_after(edit state, "h").contains("so Bo now joins on beat")
+}
