@@ -16,6 +16,8 @@ pub type App {
   // One for each night. Leaving a night keeps it as it stands.
   pub readonly plays: List<Play>,
   pub readonly index: nights.Index,
+  // Beats since the street began to sing.
+  pub readonly time: Size = 0,
   rng: Rng,
 }
 
@@ -38,7 +40,16 @@ pub fn App.next_awake(self) -> nights.Index? {
   none
 }
 
+pub fn App.tick(edit self) { @time += 1 }
+
+// The singing starts again on another street, and when this one falls asleep or wakes.
 pub fn App.obey(edit self, command: Command) {
+  before = (@index, @current().board.is_asleep())
+  @apply(command)
+  if (@index, @current().board.is_asleep()) != before { @time = 0 }
+}
+
+fn App.apply(edit self, command: Command) {
   match command {
     :move(move) => @plays[@index].make(move)
     :new_tray => @plays[@index].swap_tray(dealer.deal(nights.all[@index], edit @rng))

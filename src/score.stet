@@ -99,3 +99,7 @@ fn draw_cursor(edit frame: Frame, row: Int, played: Play, house: Size) {
     frame.put(column + 4, row, ")", style)
   }
 }
+
+pub fn draw_playhead(edit frame: Frame, top: Int, beat: Size) {
+  frame.put(column_of(beat), top, "♪", theme.lamp)
+}

@@ -7,6 +7,7 @@ import ./keys
 import ./messages
 import ./play { Play }
 import ./score
+import ./street
 import ./theme
 
 // The game is drawn on a page of this size, in the middle of the terminal.
@@ -14,6 +15,7 @@ const page_width = 80
 const page_height = 24
 
 const chart_column = 46
+const beat_time = 500ms
 
 // This runs again after every key or timer, so change the state only inside a handler.
 pub fn show(edit state: App) {
@@ -24,6 +26,7 @@ pub fn show(edit state: App) {
   })
 
   if ui.is_pressed(:char('q')) { ui.quit() }
+  if ui.every("beat", beat_time) { state.tick() }
   ui.canvas((edit frame) => draw(edit frame, state))
 }
 
@@ -49,13 +52,18 @@ fn paint_night(edit frame: Frame) {
 fn draw_page(edit page: Frame, state: App) {
   played = state.current()
   draw_title(edit page, state)
+  street.draw(edit page, 1, played.board, state.time)
 
   // A short street leaves rows to spare, which go between the parts.
   height = score.height(played.board.round)
   spacing = if height < 10 { 1 } else { 0 }
-  score_top = 7 + spacing
+  score_top = 1 + street.height + spacing
   tray_top = score_top + height
   score.draw(edit page, score_top, played)
+  if street.beat_at(played.board, state.time) is some(beat) {
+    score.draw_playhead(edit page, score_top, beat)
+  }
+
   draw_tray(edit page, tray_top, played)
   draw_chart(edit page, tray_top, played)
   for index, line in messages.of(state) { page.put_row(2, tray_top + 3 + index, line) }

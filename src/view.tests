@@ -93,3 +93,19 @@ test "a night on which a marker has to move says so, and its first hint moves on
   expect screen_after(edit state, "").contains("began where no melody works")
   expect screen_after(edit state, "h").contains("so Bo now joins on beat")
 }
+
+test "the street sings in time, and goes dark a little after it's solved" {
+  var state = App.new(1, 0), session = ui.Session.new((80, 24)), screen = ""
+  for beat in 0..20 {
+    if beat == 10 { session.send_keys(winning_keys(state)) }
+    screen = render(edit session, edit state)
+    if beat == 2 { expect screen.contains("♪ 3") }
+    if beat == 11 {
+      expect screen.count("^o^") >= 1 and not screen.contains("-.-")
+    }
+
+    session.advance(beat_time)
+  }
+
+  expect screen.count("-.-") == 2 and not screen.contains("♪")
+}
