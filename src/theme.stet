@@ -22,7 +22,7 @@ pub const trace_letters: List<Text> = ["A", "B"]
 pub const trace = block(ink(231))
 
 // A tile keeps its color in every echo, whatever pitch it's raised to. Red is kept for clashes.
-const tile_colors: [u8; 7] = [117, 151, 229, 183, 80, 223, 147]
+const tile_colors: [u8; 7] = [153, 149, 229, 183, 43, 215, 69]
 
 pub fn of_tile(tile: Tile) -> Style { ink(tile_colors[tile - 1]) }
 
