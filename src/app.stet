@@ -11,6 +11,8 @@ pub type Command =
   | previous_night
   // Goes on to a street that's still awake, once this one is asleep.
   | carry_on
+  | open_help
+  | close_help
 
 pub type App {
   // One for each night. Leaving a night keeps it as it stands.
@@ -18,6 +20,7 @@ pub type App {
   pub readonly index: nights.Index,
   // Beats since the street began to sing.
   pub readonly time: Size = 0,
+  pub readonly shows_help: Bool = false,
   rng: Rng,
 }
 
@@ -52,6 +55,8 @@ pub fn App.obey(edit self, command: Command) {
 fn App.apply(edit self, command: Command) {
   match command {
     :move(move) => @plays[@index].make(move)
+    :open_help => @shows_help = true
+    :close_help => @shows_help = false
     :new_tray => @plays[@index].swap_tray(dealer.deal(nights.all[@index], edit @rng))
     :next_night => @index = (@index + 1) % @plays.size
     :previous_night => @index = (@index - 1).floor_mod(@plays.size)

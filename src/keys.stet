@@ -18,6 +18,7 @@ pub fn command_for(key: Key) -> Command? {
     :char('t') => :new_tray
     :char('n') => :next_night
     :char('p') => :previous_night
+    :char('?') => :open_help
     :enter => :carry_on
     :char(typed) => :move(:lay(try Tile.of(try typed.to_digit(10))))
     else => none

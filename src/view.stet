@@ -3,6 +3,7 @@ import extra/term_ui as ui
 import extra/tui { Frame }
 import ./app { App }
 import ./clashes
+import ./help
 import ./keys
 import ./messages
 import ./play { Play }
@@ -21,7 +22,13 @@ const beat_time = 500ms
 pub fn show(edit state: App) {
   ui.intercept_keys(event => {
     :key(key, :plain) = event else return false
-    state.obey(keys.command_for(key) else return false)
+    command = if state.shows_help {
+      app.Command.close_help
+    } else {
+      keys.command_for(key) else return false
+    }
+
+    state.obey(command)
     true
   })
 
@@ -40,7 +47,7 @@ fn draw(edit frame: Frame, state: App) {
 
   var page = Frame.new((page_width, page_height))
   paint_night(edit page)
-  draw_page(edit page, state)
+  if state.shows_help { help.draw(edit page) } else { draw_page(edit page, state) }
   frame.put_frame((frame.columns - page_width) / 2, (frame.rows - page_height) / 2, page)
 }
 
@@ -71,7 +78,7 @@ fn draw_page(edit page: Frame, state: App) {
   page.put(
     2,
     page_height - 1,
-    "1-7 lay  Space rest  Arrows move  Tab clash  u undo  h hint  q quit",
+    "1-7 lay  Space rest  Arrows move  Tab clash  u undo  h hint  ? help  q quit",
     theme.faint,
   )
 }

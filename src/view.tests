@@ -109,3 +109,11 @@ test "the street sings in time, and goes dark a little after it's solved" {
 
   expect screen.count("-.-") == 2 and not screen.contains("♪")
 }
+
+test "the key that closes the help does nothing else" {
+  var state = App.new(1, 0), session = ui.Session.new((80, 24))
+  expect screen_after(edit state, "?").contains("How to play")
+  session.send_keys(each("1", "q", "x"))
+  expect render(edit session, edit state).contains("Night 1") and not session.has_quit()
+  expect state.current().board.tray.size == 4
+}

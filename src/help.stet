@@ -1,0 +1,39 @@
+// The page of rules and keys.
+import extra/tui { Frame }
+import ./theme
+
+const rules = """
+  Ada starts a looping lullaby. Each neighbor sings the very same melody,
+  starting at their own ▼, and some sing it higher: +2 turns a 3 into a 5.
+
+  Any two notes on one beat must be a sweet gap apart. A 3 and a 5 are a gap
+  of 2, and the chart by the tray says which gaps are sweet tonight. An empty
+  beat is a rest, and clashes with nothing.
+
+  Use every tile and leave no clash, and the street falls asleep. Every tray
+  can be solved.
+  """
+
+const key_guide: List<(Text, Text)> = [
+  ("1-7", "lay that tile, or swap it in if it's already laid"),
+  ("Space", "leave a rest"),
+  ("Backspace", "take a tile back"),
+  ("↑ ↓", "pick a house"),
+  ("← →", "move along Ada's melody, or slide a neighbor's ▼"),
+  ("Tab", "trace the next clash to its two tiles"),
+  ("u  h  c", "undo, take a hint, clear the melody"),
+  ("n  p  t", "next night, previous night, another tray for tonight"),
+  ("Enter", "walk on, once the street is asleep"),
+  ("q", "quit"),
+]
+
+pub fn draw(edit page: Frame) {
+  page.put(2, 0, "How to play", theme.bold(theme.plain))
+  for index, line in rules.lines() { page.put(2, 2 + index, line, theme.plain) }
+  for index, (key, meaning) in key_guide {
+    page.put(4, 12 + index, key, theme.lamp)
+    page.put(16, 12 + index, meaning, theme.plain)
+  }
+
+  page.put(2, page.rows - 1, "Any key goes back to the street.", theme.faint)
+}
