@@ -48,3 +48,11 @@ test "a night that doesn't exist is refused" {
   Env.arguments = ["--night", each("0", "11", "x")]
   expect main() == 2 and Log.lines.any(line => line.contains("--night"))
 }
+
+test "--seed deals that seed's trays" {
+  run_as_written()
+  Env.arguments = ["--seed", "1"]
+  Stdin.after(1s, "2")  // Seed 1's first tray is 1 4 6 6.
+  Stdin.after(2s, "q")
+  expect main() == 0 and Stdout.out.contains("no 2 among")
+}

@@ -1,8 +1,13 @@
 // A Session runs the view with no terminal.
+import ./nights
+import ./round
 import ./samples { winning_moves }
 
 const down = "\x1b[B"
 const right = "\x1b[C"
+
+// Dealing is slow in a test build, so the tests with generated inputs share one deal.
+const last_night = App.new(1, 9)
 
 fn render(edit session: ui.Session, edit state: App) -> Text {
   session.render((edit provider) => with ui.View = edit provider { show(edit state) }).text()
@@ -49,6 +54,7 @@ test "all ten nights can be won from the keyboard" {
     expect not screen_after(edit state, "\r").contains("falls asleep")
     screen = screen_after(edit state, winning_keys(state))
     expect screen.contains("Night {night}:") and screen.contains("The street falls asleep.")
+    expect_truthful(screen, state.current().board.round)
     expect screen.contains("last lamp in town") == (night == 10)
   }
 }
@@ -64,7 +70,7 @@ test "a screen of any size can be drawn, and a small one says what it needs" (
   columns: u8,
   rows: u8,
 ) {
-  var state = App.new(1, 9), session = ui.Session.new((Int(columns), Int(rows)))
+  var state = copy last_night, session = ui.Session.new((Int(columns), Int(rows)))
   screen = render(edit session, edit state)
   expect screen.contains("q quit") or columns < 31 or rows < 2
   expect screen.contains("The Long Street") == (columns >= 80 and rows >= 24)
@@ -116,4 +122,78 @@ test "the key that closes the help does nothing else" {
   session.send_keys(each("1", "q", "x"))
   expect render(edit session, edit state).contains("Night 1") and not session.has_quit()
   expect state.current().board.tray.size == 4
+}
+
+const every_key: List<Text> = [
+  "1",
+  "2",
+  "3",
+  "4",
+  "5",
+  "6",
+  "7",
+  "0",
+  "9",
+  " ",
+  "\x7f",
+  "\t",
+  "\r",
+  "\x1b[A",
+  down,
+  right,
+  "\x1b[D",
+  "c",
+  "u",
+  "h",
+  "t",
+  "n",
+  "p",
+  "?",
+  "é",
+]
+
+// The pitches that a house's row shows, with 0 for a rest, and whether each is marked as a clash.
+fn read_row(screen: Str, name: Str, beats: Size) -> List<(Int, Bool)> {
+  row = screen.lines().first_where(
+    line => line.first_bytes(9).contains(" {name}") and line.get(3) == ' ' and line.get(4) != ' '
+  ) else panic("no row for {name}")
+  cells = row.pad_end(80).char_list()
+  List.filled_by(beats, beat => {
+    at = 14 + 5 * beat
+    ("{cells[at]}{cells[at + 1]}".trim().to_int() else 0, cells[at + 2] == '!')
+  })
+}
+
+// This looks only at the screen's text and the markers, as a player would.
+fn expect_truthful(screen: Str, sung: round.Round) {
+  beats = sung.beats()
+  rows = List.filled_by(sung.houses(), house => read_row(screen, theme.residents[house], beats))
+  (_, some(chart)) = screen.cut_text("sweet gaps") else panic("there's no chart")
+  sweet = chart.lines()[0].words().filter_map(word => word.to_int())
+  for house, row in rows {
+    for beat, (pitch, is_marked) in row {
+      written = rows[0][(beat - sung.delays[house]).floor_mod(beats)].0
+      expect pitch == if written == 0 { 0 } else { written + sung.lifts[house] }
+      expect is_marked == rows.any(
+        other => pitch > 0 and other[beat].0 > 0 and not sweet.has((pitch - other[beat].0).abs())
+      )
+    }
+  }
+
+  has_clash = rows.any(row => row.any(cell => cell.1))
+  expect screen.contains("falls asleep") == (screen.contains("tray      empty") and not has_clash)
+}
+
+test "whatever is typed, the rows echo the melody, and clashes and sleep follow the chart" (
+  index: nights.Index,
+  choices: List<u8>,
+) {
+  set_time_limit(120s)
+  var state = copy last_night, session = ui.Session.new((80, 24))
+  for _ in 0..index { state.obey(:next_night) }
+  for choice in choices {
+    session.send_keys(every_key[Int(choice) % every_key.size])
+    screen = render(edit session, edit state)
+    if not state.shows_help { expect_truthful(screen, state.current().board.round) }
+  }
 }

@@ -1,6 +1,4 @@
-// Types into the built program, PROGRAM, on a terminal of its own, and checks what it draws.
-//
-// Keep this to starting, a key or two and quitting. Test whole screens with a ui.Session.
+// Plays all ten nights of the built program, PROGRAM, by its hints, on a terminal of its own.
 import exec
 import net
 import settings
@@ -28,9 +26,16 @@ fn main() {
   :started(child) = exec.start(program, options) else panic("it didn't start")
   terminal = Exec.stream(child, :input) else panic("it has no terminal")
   var screen = tui.Pane.new(80, 24, 0)
-  wait_for(terminal, edit screen, "Night 1: Two Cottages")
-  terminal.add("n".bytes)
-  wait_for(terminal, edit screen, "Night 2: Pear Tree Row")
+  for night in 1..=10 {
+    wait_for(terminal, edit screen, "Night {night}:")
+    wait_for(terminal, edit screen, "Type a tile's number")
+    terminal.add("1234567".bytes)
+    terminal.add("h".repeat(20).bytes)
+    wait_for(terminal, edit screen, "The street falls asleep.")
+    terminal.add("\r".bytes)
+  }
+
+  wait_for(terminal, edit screen, "That was the last lamp in town.")
   terminal.add("q".bytes)
 
   // Read to the end, since it can't end while the terminal's buffer is full.
