@@ -86,11 +86,7 @@ pub fn find(round: Round) -> List<Clash> {
 
   var found = List<Clash>()
   for beat in 0..round.beats() {
-    invariant has_all_before(round, found, beat, 0, 0)
-
     for other in 0..round.houses() {
-      invariant has_all_before(round, found, beat, other, 0)
-
       for one in 0..other {
         invariant has_all_before(round, found, beat, other, one)
 
