@@ -15,3 +15,22 @@ SPEC.md is a short brief, so these were decided without the owner.
 4. The street falls asleep exactly when every tile is used and no beat holds a clash.
 5. Every tray that I'm offered has a working arrangement.
 6. No move loses a tile or makes a new one, so I can never spoil a tray for good.
+
+## Other rules
+- A gap is the difference between two pitches. Charts repeat every 7 steps, and some nights have
+  their own. The screen lists every gap that the night's houses can make.
+- A tray holds at most two of any number.
+- Any working arrangement wins, and not only the one that the tray was made from.
+- Clashes are judged on the loop once every house has joined. The houses in the picture wait their
+  turn, so they wince at a clash across the loop's end only from the second time round.
+- On every night but 1, 2 and 5, the markers begin where no melody works, and the screen says so.
+- A marker hops over beats on which another house starts, and round the loop's end. Ada's is fixed.
+- Laying a tile or a rest moves the cursor on. A number that's not in the tray is swapped with its
+  next copy to the right. Backspace on an empty beat takes the tile before it.
+- A ✓ under a tray tile means that it wouldn't clash at the cursor, not that it leads to an answer.
+- A hint makes one move. It slides a marker only if no melody works without that, and then may swap
+  it with another. Otherwise it takes back a tile that can't stay, or lays one. Hints are free.
+- Undo covers every change to a night's board, including a hint and a new tray.
+- Every night is open from the start, and is kept while another is visited. Nothing is saved on
+  quitting. A street that's asleep wakes again if a move spoils it.
+- A window under 80×24 shows only what it needs. Keys still reach the game.
