@@ -17,8 +17,19 @@ pub type Board {
   claim every tile: Tile {
     @tray.count(each => each == tile) + uses(@round.melody, tile) == uses(@answer.melody, tile)
   }
+  claim every method { is_same_puzzle(old self, self) }
 
 spec fn uses(melody: [Tile?], tile: Tile) -> Int { melody.count(slot => slot == tile) }
+
+// How many of this tile the player has, in the tray and the melody together.
+spec fn Board.held(self, tile: Tile) -> Int {
+  @tray.count(each => each == tile) + uses(@round.melody, tile)
+}
+
+// No tile has been lost or made, and the same arrangement still works.
+pub spec fn is_same_puzzle(before: Board, after: Board) -> Bool {
+  after.answer == before.answer and every tile: Tile { after.held(tile) == before.held(tile) }
+}
 
 // Makes a puzzle by tipping a working round's tiles into the tray. Returns none if it has a clash.
 pub fn Board.deal(answer: Round) -> Board? {
@@ -57,7 +68,7 @@ pub fn Board.has_tile(self, tile: Tile) -> Bool { @tray.has(tile) or @round.melo
 pub fn Board.take_back(edit self, place: Size) {
   require place < @round.beats()
   claim @round.melody == (old @round.melody).with_item_at(place, none)
-  claim @round.delays == old @round.delays and @answer == old @answer
+  claim @round.delays == old @round.delays
 
   tile = @round.melody[place] else return
   @round.write(place, none)
@@ -71,7 +82,10 @@ pub fn Board.take_back(edit self, place: Size) {
 pub fn Board.lay(edit self, place: Size, tile: Tile) {
   require place < @round.beats(), @has_tile(tile)
   claim @round.melody[place] == tile
-  claim @round.delays == old @round.delays and @answer == old @answer
+  claim @round.delays == old @round.delays
+  claim if (old @tray).has(tile) {
+    @round.melody == (old @round.melody).with_item_at(place, tile)
+  }
 
   replaced = @round.melody[place]
   if replaced == tile { return }
@@ -99,7 +113,7 @@ fn next_place_of(melody: [Tile?], tile: Tile, from: Size) -> Size {
 pub fn Board.start_on(edit self, house: Size, beat: Size) {
   require 0 < house < @round.houses(), 0 < beat < @round.beats()
   claim @round.delays[house] == beat
-  claim @round.melody == old @round.melody and @answer == old @answer
+  claim @round.melody == old @round.melody
 
   @round.start_on(house, beat)
 }
@@ -109,11 +123,39 @@ pub table Direction | step: Int {
   later             | 1
 }
 
+// How far a marker travels from one beat to another, round the loop's end if need be.
+spec fn journey(from: Int, to: Int, direction: Direction, beats: Int) -> Int {
+  ahead = match direction {
+    :earlier => from - to
+    :later => to - from
+  }
+
+  if ahead < 0 { ahead + beats } else { ahead }
+}
+
 // Slides a neighbor's marker to the next beat on which nobody starts, round the loop if need be.
 pub fn Board.slide(edit self, house: Size, direction: Direction) {
   require 0 < house < @round.houses()
+  claim @round.melody == old @round.melody and @tray == old @tray
+  claim @round.delays == (old @round.delays).with_item_at(house, @round.delays[house])
+
+  // If any beat is free the marker moves, and it never passes one that is.
+  claim every free in 0..@round.beats() {
+    if not (old @round.delays).has(free) {
+      from = (old @round.delays)[house]
+      0
+        < journey(from, @round.delays[house], direction, @round.beats())
+        <= journey(from, free, direction, @round.beats())
+    }
+  }
 
   for distance in 1..@round.beats() {
+    invariant every passed in 0..@round.beats() {
+      if journey(@round.delays[house], passed, direction, @round.beats()) < distance {
+        @round.delays.has(passed)
+      }
+    }
+
     beat = (@round.delays[house] + direction.step * distance).floor_mod(@round.beats())
     if not @round.delays.has(beat) { return @start_on(house, beat) }
   }

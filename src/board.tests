@@ -63,3 +63,10 @@ test "a marker hops over the others, and round the loop's end" {
   board.slide(2, :later)
   expect board.round.delays == [0, 3, 1]
 }
+
+test "a marker stays where it is if every beat is taken" {
+  dealt = Board.deal(round_of("135", [(1, 0), (2, 0)])) else panic("it has no clash")
+  var board = copy dealt
+  board.slide(each(1, 2), each(Direction.all))
+  expect board == dealt
+}
