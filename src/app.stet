@@ -23,6 +23,7 @@ pub type App {
   pub readonly shows_help: Bool = false,
   rng: Rng,
 }
+  claim @plays.size == nights.all.size
 
 pub fn App.new(seed: Int, index: nights.Index) -> App {
   var rng = random.new(seed)
@@ -43,10 +44,24 @@ pub fn App.next_awake(self) -> nights.Index? {
   none
 }
 
-pub fn App.tick(edit self) { @time += 1 }
+pub fn App.tick(edit self) {
+  claim @plays == old @plays
+
+  @time += 1
+}
 
 // The singing starts again on another street, and when this one falls asleep or wakes.
 pub fn App.obey(edit self, command: Command) {
+  // Only the night on the screen changes, and only by a fair move or a new tray that was asked for.
+  claim every night, now in @plays {
+    was = (old @plays)[night]
+    match command {
+      :move(move) if night == old @index => play.is_fair(was, move, now)
+      :new_tray if night == old @index => now.history() == was.history() + [now.board]
+      else => now == was
+    }
+  }
+
   before = (@index, @current().board.is_asleep())
   @apply(command)
   if (@index, @current().board.is_asleep()) != before { @time = 0 }

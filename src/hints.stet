@@ -1,6 +1,6 @@
 // Suggests one step toward sleep. It builds on what the player has laid, and doesn't insist on the
 // answer that the tray was made from.
-import ./board { Board }
+import ./board { Board, is_same_puzzle }
 import ./harmony { Tile }
 import ./solver
 
@@ -34,6 +34,15 @@ fn marker_hint(puzzle: Board) -> Hint {
 }
 
 pub fn Hint.follow(self, edit puzzle: Board) {
+  claim is_same_puzzle(old puzzle, puzzle)
+
+  // It does what the player is told that it did.
+  claim match self {
+    :start_on(house, beat) => puzzle.round.delays[house] == beat
+    :take_back(place, _) => puzzle.round.melody[place] is none
+    :lay(place, tile) => puzzle.round.melody[place] == tile
+  }
+
   match self {
     :start_on(house, beat) => puzzle.start_on(house, beat)
     :take_back(place, _) => puzzle.take_back(place)

@@ -1,5 +1,5 @@
 // A board and the player's hand on it: where the cursor is, and what each move does.
-import ./board { Board, Direction }
+import ./board { Board, Direction, is_same_puzzle }
 import ./clashes { Clash }
 import ./harmony { Tile }
 import ./hints { Hint }
@@ -21,6 +21,7 @@ pub type Move =
 pub type Notice = no_such_tile(Tile) | hinted(Hint)
 
 type Snapshot { board: Board, house: Size, cursor: Size }
+  claim @house < @board.round.houses() and @cursor < @board.round.beats()
 
 pub type Play {
   pub readonly board: Board,
@@ -36,10 +37,30 @@ pub type Play {
   // shared.
   past: List<Frozen<Snapshot>> = [],
 }
+  claim @house < @board.round.houses() and @cursor < @board.round.beats()
 
-pub fn Play.new(take dealt: Board) -> Play { Play { board: dealt } }
+// The boards that undo goes back through, oldest first, and then the one in play.
+pub spec fn Play.history(self) -> [Board] { @past.map(earlier => earlier.board) + [@board] }
+
+// Undo goes back exactly one change, and so has other tiles only if that change was a new tray.
+// Every other move keeps the tiles, and can be undone if it changed the board.
+pub spec fn is_fair(before: Play, move: Move, after: Play) -> Bool {
+  boards = before.history()
+  if move is :undo { return after.history() == boards[..max(boards.size - 1, 1)] }
+
+  is_same_puzzle(before.board, after.board)
+    and after.history() == if after.board == before.board { boards } else { boards + [after.board] }
+}
+
+pub fn Play.new(take dealt: Board) -> Play {
+  claim result.history() == [old dealt]
+
+  Play { board: dealt }
+}
 
 pub fn Play.make(edit self, move: Move) {
+  claim is_fair(old self, move, self)
+
   before = @snapshot()
   @notice = none
   if move is not :trace_next { @chosen = none }
@@ -49,6 +70,8 @@ pub fn Play.make(edit self, move: Move) {
 
 // Starts again on another tray. That can be undone too.
 pub fn Play.swap_tray(edit self, take dealt: Board) {
+  claim @history() == (old self).history() + [old dealt]
+
   @past.push(Frozen.of(@snapshot()))
   self = Play { board: dealt, past: @past }
 }
