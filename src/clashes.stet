@@ -1,6 +1,8 @@
 // Finds where a round sounds sour, and traces each clash to its two tiles.
-import ./harmony { Gap, Pitch, Tile, gap_between }
+import ./harmony { Chart, Gap, Lift, Pitch, Tile, gap_between }
 import ./round { Round }
+
+part proofs/clashes
 
 // One side of a clash: the house, the place in the melody of the tile that it's singing, and the
 // pitch that comes out.
@@ -8,7 +10,12 @@ pub data Singer { house: Size, place: Size, pitch: Pitch }
 
 pub data Clash { beat: Size, first: Singer, second: Singer }
 
-pub fn Clash.gap(self) -> Gap { gap_between(@first.pitch, @second.pitch) }
+pub fn Clash.gap(self) -> Gap {
+  claim result == max(@first.pitch, @second.pitch) - min(@first.pitch, @second.pitch)
+
+  gap_between(@first.pitch, @second.pitch)
+}
+
 pub fn Clash.singers(self) -> [Singer; 2] { [@first, @second] }
 
 pub fn Clash.has_house(self, house: Size) -> Bool {
@@ -102,11 +109,54 @@ pub fn find(round: Round) -> List<Clash> {
 // round.
 pub fn Clash.is_carried_over(self, singer: Singer) -> Bool { singer.place > @beat }
 
+// All of a round but its melody, so that claims can speak of melodies that haven't been laid.
+pub spec data Voices { chart: Chart, beats: Int, lifts: List<Lift>, delays: List<Size> }
+
+pub spec fn voices_of(round: Round) -> Voices {
+  Voices { chart: round.chart, beats: round.beats(), lifts: round.lifts, delays: round.delays }
+}
+
+// One house sings `place` just as another sings `other_place`.
+spec fn meet(voices: Voices, house: Int, place: Int, other_house: Int, other_place: Int) -> Bool {
+  house != other_house
+    and voices.beats > 0
+    and voices.delays.get(house) is some(delay)
+    and voices.delays.get(other_house) is some(other_delay)
+    and (place + delay) % voices.beats == (other_place + other_delay) % voices.beats
+}
+
+// Two tiles at these places are a sweet gap apart, whenever two houses sing them together.
+pub spec fn agree(
+  voices: Voices,
+  place: Int,
+  tile: Tile,
+  other_place: Int,
+  other_tile: Tile,
+) -> Bool {
+  every house, lift in voices.lifts {
+    every other_house, other_lift in voices.lifts {
+      if meet(voices, house, place, other_house, other_place) {
+        voices.chart.is_sweet(gap_between(tile + lift, other_tile + other_lift))
+      }
+    }
+  }
+}
+
+pub spec fn agrees_with_all(voices: Voices, melody: [Tile?], place: Int, tile: Tile) -> Bool {
+  every other_place, slot in melody {
+    if other_place != place and slot is some(other) {
+      agree(voices, place, tile, other_place, other)
+    }
+  }
+}
+
 // Whether this tile would agree with everything that it and its echoes meet, if it were laid here.
 pub fn fits(round: Round, place: Size, tile: Tile) -> Bool {
   require place < round.beats()
+  claim result == agrees_with_all(voices_of(round), round.melody, place, tile)
 
   var tried = copy round
   tried.write(place, tile)
+  proof blamed_if_it_disagrees(tried, place, tile)
   not find(tried).any(clash => clash.has_place(place))
 }
