@@ -150,6 +150,13 @@ pub spec fn agrees_with_all(voices: Voices, melody: [Tile?], place: Int, tile: T
   }
 }
 
+// Every two of its tiles agree. `harmonious_if_it_works` shows that this means no clash.
+pub spec fn works(voices: Voices, melody: [Tile?]) -> Bool {
+  every place, slot in melody {
+    if slot is some(tile) { agrees_with_all(voices, melody, place, tile) }
+  }
+}
+
 // Whether this tile would agree with everything that it and its echoes meet, if it were laid here.
 pub fn fits(round: Round, place: Size, tile: Tile) -> Bool {
   require place < round.beats()

@@ -1,8 +1,39 @@
 // Finds melodies that work with a board's markers where they stand.
 import ./board { Board }
-import ./clashes
+import ./clashes { Voices, agrees_with_all, voices_of, works }
 import ./harmony { Tile }
 import ./round { Round }
+
+part proofs/solver
+
+pub type Melody = List<Tile?>
+
+// It uses all the board's tiles, and has no clash with the markers where they stand.
+pub spec fn solves(puzzle: Board, melody: [Tile?]) -> Bool {
+  melody.size == puzzle.round.beats()
+    and is_permutation(melody, puzzle.answer.melody)
+    and works(voices_of(puzzle.round), melody)
+}
+
+pub spec fn must_slide(puzzle: Board) -> Bool {
+  every melody: Melody { not solves(puzzle, melody) }
+}
+
+// How many of the tiles that are laid aren't in the same place in this melody.
+pub spec fn tiles_moved(laid: [Tile?], melody: [Tile?]) -> Int {
+  moved_before(laid, melody, laid.size)
+}
+
+spec fn is_moved(laid: [Tile?], melody: [Tile?], place: Int) -> Bool {
+  laid.get(place) is some(some(_)) and melody.get(place) != laid.get(place)
+}
+
+spec fn moved_before(laid: [Tile?], melody: [Tile?], end: Int) -> Int {
+  claim 0 <= result <= max(end, 0)
+
+  if end <= 0 { return 0 }
+  moved_before(laid, melody, end - 1) + Int(is_moved(laid, melody, end - 1))
+}
 
 // Fills the melody a place at a time, and backs out of dead ends.
 type Search {
@@ -17,7 +48,16 @@ type Search {
 
 // Returns the working melody that moves the fewest of the tiles that are laid, or none if no melody
 // works.
-pub fn closest_melody(puzzle: Board) -> List<Tile?>? {
+pub fn closest_melody(puzzle: Board) -> Melody? {
+  claim (result is none) == must_slide(puzzle)
+  claim if result is some(closest) {
+    solves(puzzle, closest) and every melody: Melody {
+      if solves(puzzle, melody) {
+        tiles_moved(puzzle.round.melody, closest) <= tiles_moved(puzzle.round.melody, melody)
+      }
+    }
+  }
+
   var draft = copy puzzle.round
   for place in 0..draft.beats() { draft.write(place, none) }
 
@@ -29,17 +69,41 @@ pub fn closest_melody(puzzle: Board) -> List<Tile?>? {
     fewest_moved: puzzle.round.beats() + 1,
   }
 
+  prove every melody: Melody { search.leads_to(0, melody) == solves(puzzle, melody) } by {
+    prove melody[0..] == melody
+    permutation_transitive(melody, search.unused, puzzle.answer.melody)
+    permutation_transitive(melody, puzzle.answer.melody, search.unused)
+  }
+
   search.fill_from(0, 0)
   search.best
 }
 
 fn Search.fill_from(edit self, place: Size, moved: Int) {
+  proved require @is_at(place, moved), moved < @fewest_moved
+  claim @only_improves_on(old self, place)
+
+  // No better melody is missed.
+  claim every melody: Melody {
+    if (old self).leads_to(place, melody) { @fewest_moved <= tiles_moved(@wanted, melody) }
+  }
+
+  spec start = self
   if place == @draft.beats() {
+    proof full_draft_leads_to_itself(start, moved)
     (@best, @fewest_moved) = (@draft.melody, moved)
     return
   }
 
+  proof next_slot_is_tried(start, place, moved)
   for index in 0..@unused.size {
+    invariant @only_improves_on(start, place)
+    invariant every melody: Melody {
+      if start.leads_to(place, melody) and start.unused[..index].has(melody[place]) {
+        @fewest_moved <= tiles_moved(@wanted, melody)
+      }
+    }
+
     slot = @unused[index]
     is_repeat = index > 0 and @unused[index - 1] == slot
     cost = if @wanted[place] is none or @wanted[place] == slot { 0 } else { 1 }
@@ -48,6 +112,7 @@ fn Search.fill_from(edit self, place: Size, moved: Int) {
 
     @unused.remove(index)
     @draft.write(place, slot)
+    proof step_narrows(start, self, place, moved, index)
     @fill_from(place + 1, moved + cost)
     @draft.write(place, none)
     @unused.insert(index, slot)

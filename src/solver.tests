@@ -14,7 +14,7 @@ fn orders(slots: [Tile?]) -> List<List<Tile?>> {
   all
 }
 
-fn works(puzzle: Board, melody: [Tile?]) -> Bool {
+fn is_clash_free(puzzle: Board, melody: [Tile?]) -> Bool {
   var tried = copy puzzle.round
   for place, slot in melody { tried.write(place, slot) }
   clashes.find(tried).is_empty()
@@ -35,7 +35,7 @@ test "the search agrees with trying every order" (seed: u32) {
   for house in 1..puzzle.round.houses() { puzzle.start_on(house, 1 + rng.below(beats - 1)) }
   for tile in copy puzzle.tray { puzzle.lay(rng.below(beats), tile) }
 
-  working = orders(puzzle.answer.melody).filter(melody => works(puzzle, melody))
+  working = orders(puzzle.answer.melody).filter(melody => is_clash_free(puzzle, melody))
   found = closest_melody(puzzle)
   expect found.map(melody => moved(puzzle, melody))
     == working.map(melody => moved(puzzle, melody)).min()

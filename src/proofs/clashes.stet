@@ -77,3 +77,32 @@ proof fn blamed_if_it_disagrees(round: Round, place: Size, tile: Tile) {
     }
   }
 }
+
+pub proof fn agreement_is_mutual(
+  voices: Voices,
+  place: Int,
+  tile: Tile,
+  other_place: Int,
+  other_tile: Tile,
+) {
+  claim agree(voices, place, tile, other_place, other_tile)
+    == agree(voices, other_place, other_tile, place, tile)
+}
+
+pub proof fn harmonious_if_it_works(round: Round) {
+  claim is_harmonious(round) == works(voices_of(round), round.melody)
+
+  if is_harmonious(round) {
+    prove every place, slot in round.melody {
+      if slot is some(tile) { agrees_with_all(voices_of(round), round.melody, place, tile) }
+    } by {
+      if slot is some(tile) { blamed_if_it_disagrees(round, place, tile) }
+    }
+  } else {
+    prove every clash: Clash {
+      if is_real(round, clash) { not works(voices_of(round), round.melody) }
+    } by {
+      clashing_tiles_disagree(round, clash)
+    }
+  }
+}

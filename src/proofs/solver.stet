@@ -1,0 +1,136 @@
+// Why the search finds the closest working melody.
+part of solver
+
+// The draft is filled as far as `place` with tiles that agree, and the other tiles are unused.
+spec fn Search.is_at(self, place: Size, moved: Int) -> Bool {
+  @wanted.size == @draft.beats()
+    and place + @unused.size == @draft.beats()
+    and (every later in place..@draft.beats() { @draft.melody[later] is none })
+    and works(voices_of(@draft), @draft.melody)
+    and moved == moved_before(@wanted, @draft.melody, place)
+}
+
+// This melody works, begins as the draft does, and goes on with the unused tiles.
+spec fn Search.leads_to(self, place: Size, melody: [Tile?]) -> Bool {
+  melody.size == @draft.beats()
+    and place <= melody.size
+    and (every earlier in 0..place { melody[earlier] == @draft.melody[earlier] })
+    and is_permutation(melody[place..], @unused)
+    and works(voices_of(@draft), melody)
+}
+
+// Nothing has changed, unless `best` is now a better melody that the draft leads to.
+spec fn Search.only_improves_on(self, start: Search, place: Size) -> Bool {
+  if @wanted != start.wanted or @draft != start.draft or @unused != start.unused { return false }
+  if @fewest_moved == start.fewest_moved { return @best == start.best }
+
+  @best is some(found)
+    and start.leads_to(place, found)
+    and tiles_moved(@wanted, found) == @fewest_moved
+    and @fewest_moved < start.fewest_moved
+}
+
+proof fn same_start_moves_the_same(wanted: [Tile?], one: [Tile?], other: [Tile?], place: Size) {
+  require place <= one.size,
+    place <= other.size,
+    every earlier in 0..place { one[earlier] == other[earlier] }
+  claim moved_before(wanted, one, place) == moved_before(wanted, other, place)
+}
+
+proof fn moves_only_add_up(wanted: [Tile?], melody: [Tile?], place: Int, end: Int) {
+  require 0 <= place <= end
+  claim moved_before(wanted, melody, place) <= moved_before(wanted, melody, end)
+}
+
+// A melody that the draft leads to goes on with an unused slot, which fits, and costs no more than
+// the whole melody does. So the search never skips the way to a better one.
+proof fn next_slot_is_tried(search: Search, place: Size, moved: Int) {
+  require search.is_at(place, moved), place < search.draft.beats()
+  claim every melody: Melody {
+    if search.leads_to(place, melody) {
+      search.unused.has(melody[place])
+        and moved + Int(is_moved(search.wanted, melody, place))
+          <= tiles_moved(search.wanted, melody)
+        and if melody[place] is some(tile) {
+          agrees_with_all(voices_of(search.draft), search.draft.melody, place, tile)
+        }
+    }
+  } by {
+    prove melody[place..][0] == melody[place]
+    permutation_has_same_items(melody[place..], search.unused)
+    same_start_moves_the_same(search.wanted, melody, search.draft.melody, place)
+    moves_only_add_up(search.wanted, melody, place + 1, melody.size)
+  }
+}
+
+proof fn full_draft_leads_to_itself(search: Search, moved: Int) {
+  require search.is_at(search.draft.beats(), moved)
+  claim every melody: Melody {
+    search.leads_to(search.draft.beats(), melody) == (melody == search.draft.melody)
+  }
+}
+
+proof fn first_is_taken_out(slots: [Tile?], unused: [Tile?], index: Size) {
+  require index < unused.size, slots.size > 0, slots[0] == unused[index]
+  claim is_permutation(slots, unused) == is_permutation(slots[1..], unused.without(index))
+
+  prove every slot: Tile? {
+    slots.count_of(slot) == slots[1..].count_of(slot) + Int(slot == slots[0])
+  }
+
+  prove every slot: Tile? {
+    unused.count_of(slot) == unused.without(index).count_of(slot) + Int(slot == slots[0])
+  }
+}
+
+proof fn fitting_slot_still_works(voices: Voices, melody: [Tile?], place: Size, slot: Tile?) {
+  require place < melody.size, works(voices, melody)
+  require if slot is some(tile) { agrees_with_all(voices, melody, place, tile) }
+  claim works(voices, melody.with_item_at(place, slot))
+
+  if slot is some(tile) {
+    prove every other_place, other_slot in melody {
+      if other_place != place and other_slot is some(other) {
+        clashes.agree(voices, other_place, other, place, tile)
+      }
+    } by {
+      if other_slot is some(other) {
+        clashes.agreement_is_mutual(voices, place, tile, other_place, other)
+      }
+    }
+  }
+}
+
+// Writing one unused slot in the draft leaves just the melodies that have it at that place.
+proof fn step_narrows(before: Search, after: Search, place: Size, moved: Int, index: Size) {
+  require before.is_at(place, moved), index < before.unused.size
+  require if before.unused[index] is some(tile) {
+    agrees_with_all(voices_of(before.draft), before.draft.melody, place, tile)
+  }
+
+  require after.wanted == before.wanted, voices_of(after.draft) == voices_of(before.draft)
+  require after.draft.melody == before.draft.melody.with_item_at(place, before.unused[index])
+  require after.unused == before.unused.without(index)
+  claim after.is_at(place + 1, moved + Int(is_moved(after.wanted, after.draft.melody, place)))
+  claim every melody: Melody {
+    after.leads_to(place + 1, melody)
+      == (before.leads_to(place, melody) and melody[place] == before.unused[index])
+  }
+
+  fitting_slot_still_works(
+    voices_of(before.draft),
+    before.draft.melody,
+    place,
+    before.unused[index],
+  )
+  same_start_moves_the_same(before.wanted, before.draft.melody, after.draft.melody, place)
+  prove every melody: Melody {
+    if melody.size > place and melody[place] == before.unused[index] {
+      is_permutation(melody[place..], before.unused)
+        == is_permutation(melody[place + 1..], after.unused)
+    }
+  } by {
+    first_is_taken_out(melody[place..], before.unused, index)
+    prove melody[place..][1..] == melody[place + 1..]
+  }
+}
