@@ -19,7 +19,7 @@ pub type Board {
   }
   claim every method { is_same_puzzle(old self, self) }
 
-spec fn uses(melody: [Tile?], tile: Tile) -> Int { melody.count(slot => slot == tile) }
+pub spec fn uses(melody: [Tile?], tile: Tile) -> Int { melody.count(slot => slot == tile) }
 
 // How many of this tile the player has, in the tray and the melody together.
 spec fn Board.held(self, tile: Tile) -> Int {

@@ -14,6 +14,10 @@ const max_copies = 2
 
 // Keeps composing until a tray is as hard as the night asks for.
 pub fn deal(night: Night, edit rng: Rng) -> Board {
+  claim result.round.chart == night.chart and result.round.lifts == night.lifts
+  claim result.round.beats() == night.beats
+  claim if night.needs_sliding { solver.must_slide(result) }
+
   (least, most) = night.effort
   loop {
     answer = compose(night, edit rng) else continue

@@ -2,7 +2,7 @@
 // answer that the tray was made from.
 import ./board { Board, is_same_puzzle }
 import ./harmony { Tile }
-import ./solver
+import ./solver { Melody, keeps, must_slide, solves }
 
 pub type Hint =
   // No melody works with the markers where they are.
@@ -11,15 +11,42 @@ pub type Hint =
   | take_back(place: Size, tile: Tile)
   | lay(place: Size, tile: Tile)
 
-// Returns none if the street is asleep.
+// This melody puts the street to sleep, and moves no marker and no tile that's laid.
+spec fn finishes(puzzle: Board, melody: Melody) -> Bool {
+  solves(puzzle, melody) and keeps(puzzle.round.melody, melody)
+}
+
 pub fn next(puzzle: Board) -> Hint? {
+  claim (result is none) == puzzle.is_asleep()
+  claim (result is some(:start_on(_, _))) == must_slide(puzzle)
+  claim if result is some(:take_back(place, tile)) {
+    place < puzzle.round.beats()
+      and puzzle.round.melody[place] == tile
+      and every melody: Melody { not finishes(puzzle, melody) }
+  }
+
+  claim if result is some(:lay(place, tile)) {
+    place < puzzle.round.beats()
+      and puzzle.round.melody[place] is none
+      and puzzle.tray.has(tile)
+      and any melody: Melody { finishes(puzzle, melody) and melody[place] == tile }
+  }
+
+  proof solver.asleep_if_solved(puzzle)
+  proof solver.kept_if_none_moved(puzzle.round.melody)
+
+  prove puzzle.is_asleep() == finishes(puzzle, puzzle.round.melody)
+
   goal = solver.closest_melody(puzzle) else return marker_hint(puzzle)
   for place, slot in puzzle.round.melody {
     if slot is some(tile) and goal[place] != tile { return :take_back(place, tile) }
   }
 
   for place, slot in goal {
-    if slot is some(tile) and puzzle.round.melody[place] is none { return :lay(place, tile) }
+    if slot is some(tile) and puzzle.round.melody[place] is none {
+      proof solver.the_rest_is_in_the_tray(puzzle, goal, place, tile)
+      return :lay(place, tile)
+    }
   }
 
   none

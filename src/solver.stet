@@ -1,5 +1,5 @@
 // Finds melodies that work with a board's markers where they stand.
-import ./board { Board }
+import ./board { Board, uses }
 import ./clashes { Voices, agrees_with_all, voices_of, works }
 import ./harmony { Tile }
 import ./round { Round }
@@ -15,6 +15,14 @@ pub spec fn solves(puzzle: Board, melody: [Tile?]) -> Bool {
     and works(voices_of(puzzle.round), melody)
 }
 
+// So the melodies that the search looks for are just those that would put the street to sleep.
+pub proof fn asleep_if_solved(puzzle: Board) {
+  claim puzzle.is_asleep() == solves(puzzle, puzzle.round.melody)
+
+  clashes.harmonious_if_it_works(puzzle.round)
+  same_tiles_leave_the_same_rests(puzzle.round.melody, puzzle.answer.melody)
+}
+
 pub spec fn must_slide(puzzle: Board) -> Bool {
   every melody: Melody { not solves(puzzle, melody) }
 }
@@ -22,6 +30,10 @@ pub spec fn must_slide(puzzle: Board) -> Bool {
 // How many of the tiles that are laid aren't in the same place in this melody.
 pub spec fn tiles_moved(laid: [Tile?], melody: [Tile?]) -> Int {
   moved_before(laid, melody, laid.size)
+}
+
+pub spec fn keeps(laid: [Tile?], melody: [Tile?]) -> Bool {
+  melody.size == laid.size and every place, slot in laid { slot is none or melody[place] == slot }
 }
 
 spec fn is_moved(laid: [Tile?], melody: [Tile?], place: Int) -> Bool {

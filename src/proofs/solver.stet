@@ -134,3 +134,62 @@ proof fn step_narrows(before: Search, after: Search, place: Size, moved: Int, in
     prove melody[place..][1..] == melody[place + 1..]
   }
 }
+
+proof fn rests_fill_the_other_beats(melody: [Tile?]) {
+  claim melody.count_of(none)
+    == melody.size
+      - (uses(melody, 1) + uses(melody, 2) + uses(melody, 3) + uses(melody, 4))
+      - (uses(melody, 5) + uses(melody, 6) + uses(melody, 7))
+}
+
+proof fn same_tiles_leave_the_same_rests(one: [Tile?], other: [Tile?]) {
+  require one.size == other.size
+  claim is_permutation(one, other) == every tile: Tile { uses(one, tile) == uses(other, tile) }
+
+  if is_permutation(one, other) {
+    prove every tile: Tile { uses(one, tile) == uses(other, tile) } by {
+      permutation_count_of(one, other, some(tile))
+    }
+  } else if every tile: Tile { uses(one, tile) == uses(other, tile) } {
+    rests_fill_the_other_beats(one)
+    rests_fill_the_other_beats(other)
+    prove one.count_of(none) == other.count_of(none)
+    prove every slot: Tile? { one.count_of(slot) == other.count_of(slot) } by {
+      if slot is some(tile) {
+        prove one.count_of(slot) == uses(one, tile) and other.count_of(slot) == uses(other, tile)
+      }
+    }
+  }
+}
+
+proof fn keeping_uses_no_fewer(laid: [Tile?], melody: [Tile?], tile: Tile) {
+  require keeps(laid, melody)
+  claim uses(laid, tile) <= uses(melody, tile)
+
+  if laid.size > 0 {
+    keeping_uses_no_fewer(laid[..laid.size - 1], melody[..laid.size - 1], tile)
+  }
+}
+
+// A working melody that keeps all that's laid takes its other tiles from the tray.
+pub proof fn the_rest_is_in_the_tray(puzzle: Board, melody: [Tile?], place: Size, tile: Tile) {
+  require solves(puzzle, melody), keeps(puzzle.round.melody, melody)
+  require place < melody.size, melody[place] == tile, puzzle.round.melody[place] is none
+  claim puzzle.tray.has(tile)
+
+  same_tiles_leave_the_same_rests(melody, puzzle.answer.melody)
+  keeping_uses_no_fewer(puzzle.round.melody.with_item_at(place, tile), melody, tile)
+}
+
+proof fn none_moved_before(laid: [Tile?], melody: [Tile?], end: Int) {
+  claim (moved_before(laid, melody, end) == 0)
+    == every place in 0..end { not is_moved(laid, melody, place) }
+}
+
+pub proof fn kept_if_none_moved(laid: [Tile?]) {
+  claim every melody: Melody {
+    if melody.size == laid.size { keeps(laid, melody) == (tiles_moved(laid, melody) == 0) }
+  } by {
+    none_moved_before(laid, melody, laid.size)
+  }
+}
