@@ -1,10 +1,13 @@
 // A Session runs the view with no terminal.
 import ./nights
 import ./round
-import ./samples { winning_moves }
+import ./samples { spelled, winning_moves }
 
+const up = "\x1b[A"
 const down = "\x1b[B"
+const left = "\x1b[D"
 const right = "\x1b[C"
+const backspace = "\x7f"
 
 // Dealing is slow in a test build, so the tests with generated inputs share one deal.
 const last_night = App.new(1, 9)
@@ -124,6 +127,37 @@ test "the key that closes the help does nothing else" {
   expect state.current().board.tray.size == 4
 }
 
+// The last night after these keys are typed.
+fn after(typed: Str) -> App {
+  var state = copy last_night
+  _ = screen_after(edit state, typed)
+  state
+}
+
+test "the arrows pick a house, and move the cursor or its marker the way that they point" {
+  expect after(down).current().house == 1 and after(up).current().house == 3
+  expect after(right).current().cursor == 1 and after(left).current().cursor == 11
+  expect last_night.current().board.round.delays == [0, 3, 2, 1]
+  expect after(down + right).current().board.round.delays == [0, 4, 2, 1]
+  expect after(down + left).current().board.round.delays == [0, 11, 2, 1]
+}
+
+fn melody_after(typed: Str) -> Text { spelled(after(typed).current().board.round) }
+
+test "numbers, Space, Backspace, c and u work on the melody, and Tab leaves it alone" {
+  expect melody_after("3 7") == "3.7........."
+  expect melody_after("3 7{backspace}") == "3..........."
+  expect melody_after("3 7\t") == "3.7........."
+  expect melody_after("3 7c") == "............"
+  expect melody_after("3 7cu") == "3.7........."
+}
+
+test "n and p change the night, t changes the tray, and Enter waits for sleep" {
+  expect ["n", "p", "t", "\r"].map(key => Int(after(key).index)) == [0, 8, 9, 9]
+  expect after("t").current().board.tray != last_night.current().board.tray
+  expect after("np\r").plays == last_night.plays
+}
+
 const every_key: List<Text> = [
   "1",
   "2",
@@ -135,13 +169,13 @@ const every_key: List<Text> = [
   "0",
   "9",
   " ",
-  "\x7f",
+  backspace,
   "\t",
   "\r",
-  "\x1b[A",
+  up,
   down,
   right,
-  "\x1b[D",
+  left,
   "c",
   "u",
   "h",
