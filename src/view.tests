@@ -1,6 +1,7 @@
 // A Session runs the view with no terminal.
+import random
 import ./nights
-import ./round
+import ./reading { expect_truthful }
 import ./samples { spelled, winning_moves }
 
 const up = "\x1b[A"
@@ -57,7 +58,7 @@ test "all ten nights can be won from the keyboard" {
     expect not screen_after(edit state, "\r").contains("falls asleep")
     screen = screen_after(edit state, winning_keys(state))
     expect screen.contains("Night {night}:") and screen.contains("The street falls asleep.")
-    expect_truthful(screen, state.current().board.round)
+    expect_truthful(screen, state.current())
     expect screen.contains("last lamp in town") == (night == 10)
   }
 }
@@ -186,39 +187,7 @@ const every_key: List<Text> = [
   "é",
 ]
 
-// The pitches that a house's row shows, with 0 for a rest, and whether each is marked as a clash.
-fn read_row(screen: Str, name: Str, beats: Size) -> List<(Int, Bool)> {
-  row = screen.lines().first_where(
-    line => line.first_bytes(9).contains(" {name}") and line.get(3) == ' ' and line.get(4) != ' '
-  ) else panic("no row for {name}")
-  cells = row.pad_end(80).char_list()
-  List.filled_by(beats, beat => {
-    at = 14 + 5 * beat
-    ("{cells[at]}{cells[at + 1]}".trim().to_int() else 0, cells[at + 2] == '!')
-  })
-}
-
-// This looks only at the screen's text and the markers, as a player would.
-fn expect_truthful(screen: Str, sung: round.Round) {
-  beats = sung.beats()
-  rows = List.filled_by(sung.houses(), house => read_row(screen, theme.residents[house], beats))
-  (_, some(chart)) = screen.cut_text("sweet gaps") else panic("there's no chart")
-  sweet = chart.lines()[0].words().filter_map(word => word.to_int())
-  for house, row in rows {
-    for beat, (pitch, is_marked) in row {
-      written = rows[0][(beat - sung.delays[house]).floor_mod(beats)].0
-      expect pitch == if written == 0 { 0 } else { written + sung.lifts[house] }
-      expect is_marked == rows.any(
-        other => pitch > 0 and other[beat].0 > 0 and not sweet.has((pitch - other[beat].0).abs())
-      )
-    }
-  }
-
-  has_clash = rows.any(row => row.any(cell => cell.1))
-  expect screen.contains("falls asleep") == (screen.contains("tray      empty") and not has_clash)
-}
-
-test "whatever is typed, the rows echo the melody, and clashes and sleep follow the chart" (
+test "whatever is typed, the screen tells the truth about the rows, the tray, clashes and sleep" (
   index: nights.Index,
   choices: List<u8>,
 ) {
@@ -228,6 +197,51 @@ test "whatever is typed, the rows echo the melody, and clashes and sleep follow 
   for choice in choices {
     session.send_keys(every_key[Int(choice) % every_key.size])
     screen = render(edit session, edit state)
-    if not state.shows_help { expect_truthful(screen, state.current().board.round) }
+    if not state.shows_help { expect_truthful(screen, state.current()) }
   }
+}
+
+// Drawn keys seldom fill a long melody or take a marker far, so these keys lay the whole tray.
+fn shuffled_melody_keys(state: App, edit rng: random.Rng) -> Text {
+  var slots = copy state.current().board.answer.melody
+  rng.shuffle(edit slots)
+  slots.map(slot => if slot is some(tile) { "{tile}" } else { " " }).join("")
+}
+
+fn truthful_screen_after(edit state: App, typed: Str) -> Text {
+  screen = screen_after(edit state, typed)
+  expect_truthful(screen, state.current())
+  screen
+}
+
+test "on every night, the screen is truthful with each marker and the cursor on every beat" {
+  var state = after("n".repeat(each(0..10))), rng = random.new(1)
+  beats = state.night().beats
+  _ = truthful_screen_after(edit state, shuffled_melody_keys(state, edit rng))
+  for _ in 1..state.night().lifts.size {
+    _ = truthful_screen_after(edit state, down)
+    for _ in 0..beats { _ = truthful_screen_after(edit state, right) }
+  }
+
+  // Each rest returns a tile to the tray, to be ticked or not at the next beat.
+  for _ in 0..beats { _ = truthful_screen_after(edit state, " ") }
+}
+
+test "Tab traces every clash of a full melody in turn" (index: nights.Index, seed: u32) {
+  set_time_limit(120s)
+  var state = after("n".repeat(index)), rng = random.new(seed), headings = Set<Text>()
+  var typed = shuffled_melody_keys(state, edit rng)
+  for _ in 1..state.night().lifts.size { typed += down + right.repeat(rng.below(12)) }
+  _ = truthful_screen_after(edit state, typed)
+
+  count = clashes.find(state.current().board.round).size
+  for _ in 0..count {
+    screen = truthful_screen_after(edit state, "\t")
+    headings.add(
+      screen.lines().first_where(line => line.starts_with("  Clash"))
+        else panic("no clash is explained")
+    )
+  }
+
+  expect headings.size == count
 }
