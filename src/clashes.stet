@@ -70,12 +70,13 @@ fn clash_between(round: Round, beat: Size, one: Size, other: Size) -> Clash? {
   if round.chart.is_sweet(clash.gap()) { none } else { clash }
 }
 
+spec fn rank(clash: Clash) -> (Int, Int, Int) {
+  (clash.beat, clash.second.house, clash.first.house)
+}
+
 spec fn has_all_before(round: Round, found: [Clash], beat: Int, other: Int, one: Int) -> Bool {
   every clash: Clash {
-    if is_real(round, clash)
-        and (clash.beat, clash.second.house, clash.first.house) < (beat, other, one) {
-      found.has(clash)
-    }
+    if is_real(round, clash) and rank(clash) < (beat, other, one) { found.has(clash) }
   }
 }
 
@@ -91,11 +92,17 @@ pub fn find(round: Round) -> List<Clash> {
   // There are always two tiles to blame, so the player is never told that one clashes with itself.
   claim every clash in result { clash.first.place != clash.second.place }
 
+  // None is counted twice.
+  claim every later in 0..result.size {
+    every earlier in 0..later { rank(result[earlier]) < rank(result[later]) }
+  }
+
   var found = List<Clash>()
   for beat in 0..round.beats() {
     for other in 0..round.houses() {
       for one in 0..other {
         invariant has_all_before(round, found, beat, other, one)
+        invariant every clash in found { rank(clash) < (beat, other, one) }
 
         if clash_between(round, beat, one, other) is some(clash) { found.push(clash) }
       }

@@ -210,3 +210,22 @@ fn origin(note: Note) -> Text {
   carried = if note.is_past_the_end { ", carried round the loop's end" } else { "" }
   "{names[note.house]} sings the {note.tile} from beat {note.place + 1}{raised}{carried}."
 }
+
+// On the second time round, the ♪ is at this beat's number, and the notes by the roofs are those in
+// its column. A house that has sung a working round through is silent, and the ♪ goes with the
+// last.
+pub fn expect_singing(text: Str, sung: Round, beat: Size) {
+  screen = Screen(text, sung)
+  in_bed = sung.delays.map(delay => text.contains("falls asleep") and beat >= delay)
+  playhead: List<Int> = if in_bed.has(false) { [middle_of(beat) - 2] } else { [] }
+  expect screen.find_all(0, '♪') == playhead
+
+  var expected = List<Text>()
+  for house, is_in_bed in in_bed {
+    cell = screen.cell(note_row(house), beat)
+    if cell != "·" and not is_in_bed { expected.push(cell) }
+  }
+
+  heard = text.lines()[2].words().filter_map(word => word.strip_prefix("♪"))
+  expect heard.join(" ") == expected.join(" ")
+}

@@ -245,3 +245,31 @@ test "Tab traces every clash of a full melody in turn" (index: nights.Index, see
 
   expect headings.size == count
 }
+
+test "every night but 1, 2 and 5 says that its markers began where no melody works" {
+  for night in 1..=10 {
+    var state = copy last_night
+    screen = screen_after(edit state, "n".repeat(night))
+    expect screen.contains("Night {night}:")
+    expect screen.contains("began where no melody works") == (night is not 1 | 2 | 5)
+  }
+}
+
+test "a night's lamp goes out while its street sleeps, and is lit again if a move spoils it" {
+  var state = after("nnn")
+  expect screen_after(edit state, winning_keys(state)).contains("  • • z • • • • • • •")
+  expect screen_after(edit state, "n").contains("  • • z • • • • • • •")
+  screen = truthful_screen_after(edit state, "p" + backspace)
+  expect screen.contains("• • • • • • • • • •") and screen.contains("with 1 tile to go.")
+}
+
+test "once all have joined, the houses in the picture sing and wince as the rows say" {
+  var state = after("n".repeat(each(0..10))), rng = random.new(1)
+  _ = screen_after(edit state, shuffled_melody_keys(state, edit rng))
+  beats = state.night().beats
+  for _ in 0..beats { state.tick() }
+  for beat in 0..beats {
+    reading.expect_singing(screen_after(edit state, ""), state.current().board.round, beat)
+    state.tick()
+  }
+}
