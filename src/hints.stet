@@ -35,8 +35,6 @@ pub fn next(puzzle: Board) -> Hint? {
   proof solver.asleep_if_solved(puzzle)
   proof solver.kept_if_none_moved(puzzle.round.melody)
 
-  prove puzzle.is_asleep() == finishes(puzzle, puzzle.round.melody)
-
   goal = solver.closest_melody(puzzle) else return marker_hint(puzzle)
   for place, slot in puzzle.round.melody {
     if slot is some(tile) and goal[place] != tile { return :take_back(place, tile) }

@@ -81,11 +81,7 @@ pub fn closest_melody(puzzle: Board) -> Melody? {
     fewest_moved: puzzle.round.beats() + 1,
   }
 
-  prove every melody: Melody { search.leads_to(0, melody) == solves(puzzle, melody) } by {
-    prove melody[0..] == melody
-    permutation_transitive(melody, search.unused, puzzle.answer.melody)
-    permutation_transitive(melody, puzzle.answer.melody, search.unused)
-  }
+  prove every melody: Melody { search.leads_to(0, melody) == solves(puzzle, melody) }
 
   search.fill_from(0, 0)
   search.best
@@ -102,7 +98,6 @@ fn Search.fill_from(edit self, place: Size, moved: Int) {
 
   spec start = self
   if place == @draft.beats() {
-    proof full_draft_leads_to_itself(start, moved)
     (@best, @fewest_moved) = (@draft.melody, moved)
     return
   }

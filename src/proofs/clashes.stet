@@ -1,30 +1,6 @@
 // Why a clash on a beat is the same thing as two tiles that disagree.
 part of clashes
 
-proof fn clashing_tiles_disagree(round: Round, clash: Clash) {
-  require is_real(round, clash)
-  claim clash.first.place != clash.second.place
-  claim round.melody[clash.first.place] is some(one)
-    and round.melody[clash.second.place] is some(other)
-    and not agree(voices_of(round), clash.first.place, one, clash.second.place, other)
-    and not agree(voices_of(round), clash.second.place, other, clash.first.place, one)
-
-  prove meet(
-    voices_of(round),
-    clash.first.house,
-    clash.first.place,
-    clash.second.house,
-    clash.second.place,
-  )
-  prove meet(
-    voices_of(round),
-    clash.second.house,
-    clash.second.place,
-    clash.first.house,
-    clash.first.place,
-  )
-}
-
 spec fn is_blameless(round: Round, place: Size) -> Bool {
   every clash: Clash { not (is_real(round, clash) and clash.has_place(place)) }
 }
@@ -67,26 +43,7 @@ proof fn blamed_if_it_disagrees(round: Round, place: Size, tile: Tile) {
         blameless_tile_agrees(round, place, tile, other_place, other)
       }
     }
-  } else {
-    prove every clash: Clash {
-      if is_real(round, clash) and clash.has_place(place) {
-        not agrees_with_all(voices_of(round), round.melody, place, tile)
-      }
-    } by {
-      clashing_tiles_disagree(round, clash)
-    }
   }
-}
-
-pub proof fn agreement_is_mutual(
-  voices: Voices,
-  place: Int,
-  tile: Tile,
-  other_place: Int,
-  other_tile: Tile,
-) {
-  claim agree(voices, place, tile, other_place, other_tile)
-    == agree(voices, other_place, other_tile, place, tile)
 }
 
 pub proof fn harmonious_if_it_works(round: Round) {
@@ -97,12 +54,6 @@ pub proof fn harmonious_if_it_works(round: Round) {
       if slot is some(tile) { agrees_with_all(voices_of(round), round.melody, place, tile) }
     } by {
       if slot is some(tile) { blamed_if_it_disagrees(round, place, tile) }
-    }
-  } else {
-    prove every clash: Clash {
-      if is_real(round, clash) { not works(voices_of(round), round.melody) }
-    } by {
-      clashing_tiles_disagree(round, clash)
     }
   }
 }

@@ -30,18 +30,6 @@ spec fn Search.only_improves_on(self, start: Search, place: Size) -> Bool {
     and @fewest_moved < start.fewest_moved
 }
 
-proof fn same_start_moves_the_same(wanted: [Tile?], one: [Tile?], other: [Tile?], place: Size) {
-  require place <= one.size,
-    place <= other.size,
-    every earlier in 0..place { one[earlier] == other[earlier] }
-  claim moved_before(wanted, one, place) == moved_before(wanted, other, place)
-}
-
-proof fn moves_only_add_up(wanted: [Tile?], melody: [Tile?], place: Int, end: Int) {
-  require 0 <= place <= end
-  claim moved_before(wanted, melody, place) <= moved_before(wanted, melody, end)
-}
-
 // A melody that the draft leads to goes on with an unused slot, which fits, and costs no more than
 // the whole melody does. So the search never skips the way to a better one.
 proof fn next_slot_is_tried(search: Search, place: Size, moved: Int) {
@@ -54,49 +42,6 @@ proof fn next_slot_is_tried(search: Search, place: Size, moved: Int) {
         and if melody[place] is some(tile) {
           agrees_with_all(voices_of(search.draft), search.draft.melody, place, tile)
         }
-    }
-  } by {
-    prove melody[place..][0] == melody[place]
-    permutation_has_same_items(melody[place..], search.unused)
-    same_start_moves_the_same(search.wanted, melody, search.draft.melody, place)
-    moves_only_add_up(search.wanted, melody, place + 1, melody.size)
-  }
-}
-
-proof fn full_draft_leads_to_itself(search: Search, moved: Int) {
-  require search.is_at(search.draft.beats(), moved)
-  claim every melody: Melody {
-    search.leads_to(search.draft.beats(), melody) == (melody == search.draft.melody)
-  }
-}
-
-proof fn first_is_taken_out(slots: [Tile?], unused: [Tile?], index: Size) {
-  require index < unused.size, slots.size > 0, slots[0] == unused[index]
-  claim is_permutation(slots, unused) == is_permutation(slots[1..], unused.without(index))
-
-  prove every slot: Tile? {
-    slots.count_of(slot) == slots[1..].count_of(slot) + Int(slot == slots[0])
-  }
-
-  prove every slot: Tile? {
-    unused.count_of(slot) == unused.without(index).count_of(slot) + Int(slot == slots[0])
-  }
-}
-
-proof fn fitting_slot_still_works(voices: Voices, melody: [Tile?], place: Size, slot: Tile?) {
-  require place < melody.size, works(voices, melody)
-  require if slot is some(tile) { agrees_with_all(voices, melody, place, tile) }
-  claim works(voices, melody.with_item_at(place, slot))
-
-  if slot is some(tile) {
-    prove every other_place, other_slot in melody {
-      if other_place != place and other_slot is some(other) {
-        clashes.agree(voices, other_place, other, place, tile)
-      }
-    } by {
-      if other_slot is some(other) {
-        clashes.agreement_is_mutual(voices, place, tile, other_place, other)
-      }
     }
   }
 }
@@ -116,23 +61,6 @@ proof fn step_narrows(before: Search, after: Search, place: Size, moved: Int, in
     after.leads_to(place + 1, melody)
       == (before.leads_to(place, melody) and melody[place] == before.unused[index])
   }
-
-  fitting_slot_still_works(
-    voices_of(before.draft),
-    before.draft.melody,
-    place,
-    before.unused[index],
-  )
-  same_start_moves_the_same(before.wanted, before.draft.melody, after.draft.melody, place)
-  prove every melody: Melody {
-    if melody.size > place and melody[place] == before.unused[index] {
-      is_permutation(melody[place..], before.unused)
-        == is_permutation(melody[place + 1..], after.unused)
-    }
-  } by {
-    first_is_taken_out(melody[place..], before.unused, index)
-    prove melody[place..][1..] == melody[place + 1..]
-  }
 }
 
 proof fn rests_fill_the_other_beats(melody: [Tile?]) {
@@ -146,14 +74,9 @@ proof fn same_tiles_leave_the_same_rests(one: [Tile?], other: [Tile?]) {
   require one.size == other.size
   claim is_permutation(one, other) == every tile: Tile { uses(one, tile) == uses(other, tile) }
 
-  if is_permutation(one, other) {
-    prove every tile: Tile { uses(one, tile) == uses(other, tile) } by {
-      permutation_count_of(one, other, some(tile))
-    }
-  } else if every tile: Tile { uses(one, tile) == uses(other, tile) } {
+  if every tile: Tile { uses(one, tile) == uses(other, tile) } {
     rests_fill_the_other_beats(one)
     rests_fill_the_other_beats(other)
-    prove one.count_of(none) == other.count_of(none)
     prove every slot: Tile? { one.count_of(slot) == other.count_of(slot) } by {
       if slot is some(tile) {
         prove one.count_of(slot) == uses(one, tile) and other.count_of(slot) == uses(other, tile)
@@ -177,19 +100,11 @@ pub proof fn the_rest_is_in_the_tray(puzzle: Board, melody: [Tile?], place: Size
   require place < melody.size, melody[place] == tile, puzzle.round.melody[place] is none
   claim puzzle.tray.has(tile)
 
-  same_tiles_leave_the_same_rests(melody, puzzle.answer.melody)
   keeping_uses_no_fewer(puzzle.round.melody.with_item_at(place, tile), melody, tile)
-}
-
-proof fn none_moved_before(laid: [Tile?], melody: [Tile?], end: Int) {
-  claim (moved_before(laid, melody, end) == 0)
-    == every place in 0..end { not is_moved(laid, melody, place) }
 }
 
 pub proof fn kept_if_none_moved(laid: [Tile?]) {
   claim every melody: Melody {
     if melody.size == laid.size { keeps(laid, melody) == (tiles_moved(laid, melody) == 0) }
-  } by {
-    none_moved_before(laid, melody, laid.size)
   }
 }
