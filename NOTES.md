@@ -14,7 +14,8 @@ SPEC.md is a short brief, so these were decided without the owner.
 3. A clash points to the two tiles that cause it, even across the loop's end.
 4. The street falls asleep exactly when every tile is used and no beat holds a clash.
 5. Every tray that I'm offered has a working arrangement.
-6. No move loses a tile or makes a new one, so I can never spoil a tray for good.
+6. No move loses a tile or makes a new one, so I can never spoil a tray for good. Only asking for
+   another tray, or undoing that, changes my tiles.
 
 ## Other rules
 - A gap is the difference between two pitches. Charts repeat every 7 steps, and some nights have

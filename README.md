@@ -39,15 +39,34 @@ It needs a UTF-8 terminal of at least 80×24, and can be played without color.
 
 ## What's proved
 - Every house's notes are exactly the melody, moved by its own delay and pitch.
-- The game finds every pair of notes whose gap the chart calls sour, and nothing else. Each clash
-  names the two different tiles that cause it, even across the loop's end.
+- The game finds every pair of notes whose gap the chart calls sour, once each, and nothing else.
+  Each clash names the two different tiles that cause it, even across the loop's end.
 - A street counts as asleep exactly when every tile is used and no beat holds a clash.
 - Every tray has a working arrangement. That is checked on every deal, and it's proved that no board
-  can skip the check, and that no move on a board loses a tile or makes one.
+  can skip the check.
+- No move loses a tile or makes one, be it laying, erasing, clearing, sliding or a hint. Undo goes
+  back exactly one change to the board. So a night's tiles change only when you ask for another
+  tray, or undo that. Nothing that you do changes a night that isn't on the screen.
+- A slide moves just that marker, to the nearest free beat in its direction. The cursor and the
+  picked house stay on the board.
+- A tile counts as fitting exactly when it and its echoes are a sweet gap from every note they meet.
+- If a night asks for markers that have to move, no melody works where they're dealt.
+- The search behind the hints finds a working melody whenever the markers allow one, and no other
+  moves fewer of your tiles.
+- There's a hint exactly when the street is awake. It moves a marker exactly when no melody works
+  without that, and takes a tile back only if those that are laid can't all stay. It lays a tile
+  only from the tray onto an empty beat, and the melody can then be finished as it stands.
+
+The proofs start at a command and stop at the game's state, so they cover neither keys nor drawing.
+They take the charts as given, and don't say that a call finishes or never panics. Indexes and
+preconditions are checked at run time where they aren't proved.
 
 ## What's only tested
-- That the screen shows all this faithfully, what the keys do, and which gaps each chart has.
+- Which command each key gives, and what that does beyond the rules above, such as which beat it
+  works on and where the cursor goes.
+- That the screen shows all this faithfully. On all ten nights, tests read back the notes, markers,
+  cursor, ×, letters, tray, ticks, chart and the words that explain a clash, and compare them with
+  their own working of the rules. Colors aren't tested.
+- Which gaps each chart has, which nights ask for markers that have to move, and a tray's size.
 - That dealing finishes, that the keys can reach the answer, and that later nights are harder.
-- That hints lead to sleep and move as few laid tiles as they can, and that undo retraces your moves.
-
-Indexes, such as the cursor's, are checked at run time where they aren't proved.
+- That hint after hint ends in sleep, and takes back as few laid tiles as it can.
