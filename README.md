@@ -53,9 +53,9 @@ It needs a UTF-8 terminal of at least 80×24, and can be played without color.
 - If a night asks for markers that have to move, no melody works where they're dealt.
 - The search behind the hints finds a working melody whenever the markers allow one, and no other
   moves fewer of your tiles.
-- There's a hint exactly when the street is awake. It moves a marker exactly when no melody works
-  without that, and takes a tile back only if those that are laid can't all stay. It lays a tile
-  only from the tray onto an empty beat, and the melody can then be finished as it stands.
+- A hint is found exactly when the street is awake. It says to move a marker exactly when no melody
+  works without that, and to take a tile back only if those that are laid can't all stay. A tile
+  that it says to lay is in the tray, goes on an empty beat, and leaves a melody that can be finished.
 
 The proofs start at a command and stop at the game's state, so they cover neither keys nor drawing.
 They take the charts as given, and don't say that a call finishes or never panics. Indexes and
@@ -69,4 +69,5 @@ preconditions are checked at run time where they aren't proved.
   their own working of the rules. Colors aren't tested.
 - Which gaps each chart has, which nights ask for markers that have to move, and a tray's size.
 - That dealing finishes, that the keys can reach the answer, and that later nights are harder.
-- That hint after hint ends in sleep, and takes back as few laid tiles as it can.
+- That h makes the move that the hint says, and that hint after hint ends in sleep and takes back as
+  few laid tiles as it can.
