@@ -45,6 +45,13 @@ test "a tile that clashes with nothing yet is taken back if it leads nowhere" {
   expect follow_all(edit puzzle).count(hint => hint is :take_back(_, _)) == 1
 }
 
+test "a melody that's one slide from sleep isn't torn up to suit the answer's markers" {
+  var puzzle = Board.deal(round_of("121436", [(4, 2)])) else panic("it has no clash")
+  for place, tile in [1, 2, 1, 6, 3, 4] { puzzle.lay(place, Tile(tile)) }
+  expect follow_all(edit puzzle) == [:start_on(1, 2)]
+  expect spelled(puzzle.round) == "121634" and puzzle.is_asleep()
+}
+
 fn expect_rescue(index: nights.Index, seed: u32, moves: [Move]) {
   var rng = random.new(seed), played = Play.new(dealer.deal(nights.all[index], edit rng))
   for move in moves { played.make(move) }
