@@ -1,6 +1,7 @@
 // Suggests one step toward sleep. It builds on what the player has laid, and doesn't insist on the
 // answer that the tray was made from.
 import ./board { Board, is_same_puzzle }
+import ./clashes { Voices, voices_of, works }
 import ./harmony { Tile }
 import ./solver { Melody, keeps, must_slide, solves }
 
@@ -16,9 +17,35 @@ spec fn finishes(puzzle: Board, melody: Melody) -> Bool {
   solves(puzzle, melody) and keeps(puzzle.round.melody, melody)
 }
 
+// Sliding this marker to this free beat lets the melody be finished with every tile that's laid.
+spec fn is_rescue(puzzle: Board, house: Int, beat: Int) -> Bool {
+  sung = puzzle.round
+  0 < house < sung.houses()
+    and 0 < beat < sung.beats()
+    and not sung.delays.has(beat)
+    and any melody: Melody {
+      is_permutation(melody, puzzle.answer.melody)
+        and keeps(sung.melody, melody)
+        and works(
+          Voices { ..voices_of(sung), delays: sung.delays.with_item_at(house, beat) },
+          melody,
+        )
+    }
+}
+
 pub fn next(puzzle: Board) -> Hint? {
   claim (result is none) == puzzle.is_asleep()
   claim (result is some(:start_on(_, _))) == must_slide(puzzle)
+
+  // If one slide can save all that the player has laid, the marker goes nowhere that wouldn't.
+  claim if result is some(:start_on(house, beat)) {
+    every other_house: Size {
+      every other_beat: Size {
+        if is_rescue(puzzle, other_house, other_beat) { is_rescue(puzzle, house, beat) }
+      }
+    }
+  }
+
   claim if result is some(:take_back(place, tile)) {
     place < puzzle.round.beats()
       and puzzle.round.melody[place] == tile
