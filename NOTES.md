@@ -29,8 +29,9 @@ SPEC.md is a short brief, so these were decided without the owner.
 - Laying a tile or a rest moves the cursor on. A number that's not in the tray is swapped with its
   next copy to the right. Backspace on an empty beat takes the tile before it.
 - A ✓ under a tray tile means that it wouldn't clash at the cursor, not that it leads to an answer.
-- A hint makes one move. It slides a marker only if no melody works without that, and then may swap
-  it with another. Otherwise it takes back a tile that can't stay, or lays one. Hints are free.
+- A hint makes one move. It moves a marker only if no melody works where they stand. It then picks a
+  slide that lets every laid tile stay, or else steps toward the dealer's answer, which may swap two
+  markers. Otherwise it takes back a tile that can't stay, or lays one. Hints are free.
 - Undo covers every change to a night's board, including a hint and a new tray.
 - Every night is open from the start, and is kept while another is visited. Nothing is saved on
   quitting. A street that's asleep wakes again if a move spoils it.

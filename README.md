@@ -56,6 +56,8 @@ It needs a UTF-8 terminal of at least 80×24, and can be played without color.
 - A hint is found exactly when the street is awake. It says to move a marker exactly when no melody
   works without that, and to take a tile back only if those that are laid can't all stay. A tile
   that it says to lay is in the tray, goes on an empty beat, and leaves a melody that can be finished.
+- When a hint moves a marker, and sliding one marker would let all your tiles stay, it picks such a
+  slide.
 
 The proofs start at a command and stop at the game's state, so they cover neither keys nor drawing.
 They take the charts as given, and don't say that a call finishes or never panics. Indexes and

@@ -113,6 +113,10 @@ fn next_place_of(melody: [Tile?], tile: Tile, from: Size) -> Size {
 pub fn Board.start_on(edit self, house: Size, beat: Size) {
   require 0 < house < @round.houses(), 0 < beat < @round.beats()
   claim @round.delays[house] == beat
+  claim if not (old @round.delays).has(beat) {
+    @round.delays == (old @round.delays).with_item_at(house, beat)
+  }
+
   claim @round.melody == old @round.melody
 
   @round.start_on(house, beat)

@@ -1,5 +1,5 @@
-// Suggests one step toward sleep. It builds on what the player has laid, and doesn't insist on the
-// answer that the tray was made from.
+// Suggests one step toward sleep. It builds on what the player has laid, and turns to the answer
+// that the tray was made from only for markers, when no one slide saves those tiles.
 import ./board { Board, is_same_puzzle }
 import ./clashes { Voices, voices_of, works }
 import ./harmony { Tile }
@@ -77,12 +77,56 @@ pub fn next(puzzle: Board) -> Hint? {
   none
 }
 
+// Prefers a slide that saves the player's tiles. Failing that, it steps toward the answer's
+// markers.
 fn marker_hint(puzzle: Board) -> Hint {
+  for house in 1..puzzle.round.houses() {
+    for beat in 1..puzzle.round.beats() {
+      invariant every earlier_house: Size {
+        every earlier_beat: Size {
+          if (earlier_house, earlier_beat) < (house, beat) {
+            not is_rescue(puzzle, earlier_house, earlier_beat)
+          }
+        }
+      }
+
+      if slide_rescues(puzzle, house, beat) { return :start_on(house, beat) }
+    }
+  }
+
   for house, beat in puzzle.answer.delays {
     if puzzle.round.delays[house] != beat { return :start_on(house, beat) }
   }
 
   panic("the answer's melody works with the answer's markers")
+}
+
+fn slide_rescues(puzzle: Board, house: Size, beat: Size) -> Bool {
+  require 0 < house < puzzle.round.houses(), 0 < beat < puzzle.round.beats()
+  claim result == is_rescue(puzzle, house, beat)
+
+  if puzzle.round.delays.has(beat) { return false }
+
+  var tried = copy puzzle
+  tried.start_on(house, beat)
+  can_finish(tried)
+}
+
+fn can_finish(puzzle: Board) -> Bool {
+  claim result == any melody: Melody { finishes(puzzle, melody) }
+
+  proof solver.kept_if_none_moved(puzzle.round.melody)
+  proof clashes.harmonious_if_it_works(puzzle.round)
+
+  // Tiles that already clash can't all stay, which saves most of the searches.
+  if not clashes.find(puzzle.round).is_empty() { return false }
+
+  goal = solver.closest_melody(puzzle) else return false
+  for place, slot in puzzle.round.melody {
+    if slot is not none and goal[place] != slot { return false }
+  }
+
+  true
 }
 
 pub fn Hint.follow(self, edit puzzle: Board) {
