@@ -52,6 +52,17 @@ test "a melody that's one slide from sleep isn't torn up to suit the answer's ma
   expect spelled(puzzle.round) == "121634" and puzzle.is_asleep()
 }
 
+test "a tile is taken back to suit the markers, if some melody works where they stand" {
+  var puzzle = Board.deal(round_of("121436", [(4, 2)])) else panic("it has no clash")
+  for place, slot in copy puzzle.answer.melody { puzzle.lay(place, slot else panic("it's full")) }
+  puzzle.start_on(1, 2)
+  expect next(puzzle) is some(:take_back(_, _))
+
+  // So the hint can't say that the tiles alone were at fault.
+  puzzle.start_on(1, 4)
+  expect puzzle.is_asleep()
+}
+
 fn expect_rescue(index: nights.Index, seed: u32, moves: [Move]) {
   var rng = random.new(seed), played = Play.new(dealer.deal(nights.all[index], edit rng))
   for move in moves { played.make(move) }

@@ -27,7 +27,7 @@ test "a hint's words name its house or its tile, and its beat" {
   expect notice_text(:hinted(:start_on(3, 10)))
     == "No melody worked with those markers, so Dev now joins on beat 11."
   expect notice_text(:hinted(:take_back(11, 3)))
-    == "Those tiles couldn't all stay, so the 3 on beat 12 is back in the tray."
+    == "With those markers the tiles couldn't all stay, so the 3 is taken off beat 12."
   expect notice_text(:hinted(:lay(8, 7)))
     == "The 7 can go on beat 9. The rest can be finished from here."
 }
