@@ -54,8 +54,9 @@ It needs a UTF-8 terminal of at least 80×24, and can be played without color.
 - The search behind the hints finds a working melody whenever the markers allow one, and no other
   moves fewer of your tiles.
 - A hint is found exactly when the street is awake. It says to move a marker exactly when no melody
-  works without that, and to take a tile back only if those that are laid can't all stay. A tile
-  that it says to lay is in the tray, goes on an empty beat, and leaves a melody that can be finished.
+  works where the markers stand, and to take a tile back only if those that are laid can't all stay
+  with those markers. A tile that it says to lay is in the tray, goes on an empty beat, and leaves a
+  melody that can be finished.
 - When a hint moves a marker, and sliding one marker would let all your tiles stay, it picks such a
   slide.
 

@@ -8,7 +8,7 @@ import ./solver { Melody, keeps, must_slide, solves }
 pub type Hint =
   // No melody works with the markers where they are.
   | start_on(house: Size, beat: Size)
-  // The tiles that are laid can't all stay.
+  // The tiles that are laid can't all stay, with the markers where they are.
   | take_back(place: Size, tile: Tile)
   | lay(place: Size, tile: Tile)
 

@@ -73,7 +73,7 @@ fn notice_text(notice: Notice) -> Text {
     :no_such_tile(tile) => "There's no {tile} among tonight's tiles."
     :hinted(:start_on(house, beat)) => "No melody worked with those markers, so {theme.residents[house]} now joins on beat {beat + 1}."
     :hinted(:take_back(place, tile)) =>
-      "Those tiles couldn't all stay, so the {tile} on beat {place + 1} is back in the tray."
+      "With those markers the tiles couldn't all stay, so the {tile} is taken off beat {place + 1}."
     :hinted(:lay(place, tile)) =>
       "The {tile} can go on beat {place + 1}. The rest can be finished from here."
   }
