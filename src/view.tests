@@ -80,6 +80,24 @@ test "a screen of any size can be drawn, and a small one says what it needs" (
   expect screen.contains("The Long Street") == (columns >= 80 and rows >= 24)
 }
 
+test "q quits from a small window, as it says, even if the help was open" {
+  var state = copy last_night, session = ui.Session.new((80, 24))
+  session.send_keys("?")
+  _ = render(edit session, edit state)
+  session.resize((60, 20))
+  expect render(edit session, edit state).contains("q quits")
+  session.send_keys("q")
+  _ = render(edit session, edit state)
+  expect session.has_quit()
+}
+
+test "c doesn't clear a melody that a small window hides" {
+  var state = after("3 7"), session = ui.Session.new((60, 20))
+  session.send_keys("c")
+  _ = render(edit session, edit state)
+  expect spelled(state.current().board.round) == "3.7........."
+}
+
 test "the tray ticks the tiles that would fit at the cursor" {
   var state = App.new(1, 0)
   expect state.current().board.tray == [1, 4, 6, 6]
