@@ -219,6 +219,32 @@ test "whatever is typed, the screen tells the truth about the rows, the tray, cl
   }
 }
 
+type Shortfall = Size where 1 <= it <= 23
+
+test "while the window is too small, no key changes the game, and q quits" (
+  is_narrow: Bool,
+  shortfall: Shortfall,
+  has_help_open: Bool,
+  choices: List<u8>,
+) {
+  var state = copy last_night, session = ui.Session.new((80, 24))
+  session.send_keys(if has_help_open { "3 7?" } else { "3 7" })
+  _ = render(edit session, edit state)
+  before = copy state
+
+  session.resize(if is_narrow { (80 - shortfall, 24) } else { (80, 24 - shortfall) })
+  for choice in choices {
+    session.send_keys(every_key[Int(choice) % every_key.size])
+    _ = render(edit session, edit state)
+    expect state.plays == before.plays and state.index == before.index
+    expect state.shows_help == has_help_open and not session.has_quit()
+  }
+
+  session.send_keys("q")
+  _ = render(edit session, edit state)
+  expect session.has_quit()
+}
+
 // Drawn keys seldom fill a long melody or take a marker far, so these keys lay the whole tray.
 fn shuffled_melody_keys(state: App, edit rng: random.Rng) -> Text {
   var slots = copy state.current().board.answer.melody
