@@ -1,6 +1,6 @@
 // Lays out the screen, and passes keys to the app.
 import extra/term_ui as ui
-import extra/tui { Frame }
+import extra/tui { Event, Frame }
 import ./app { App }
 import ./clashes
 import ./help
@@ -20,31 +20,41 @@ const beat_time = 500ms
 
 // This runs again after every key or timer, so change the state only inside a handler.
 pub fn show(edit state: App) {
-  ui.intercept_keys(event => {
-    :key(key, :plain) = event else return false
-    command = if state.shows_help {
-      app.Command.close_help
-    } else {
-      keys.command_for(key) else return false
-    }
-
-    state.obey(command)
-    true
-  })
-
   if ui.is_pressed(:char('q')) { ui.quit() }
   if ui.every("beat", beat_time) { state.tick() }
-  ui.canvas((edit frame) => draw(edit frame, state))
+
+  // The game takes keys only while the player can see what they do.
+  ui.with_size((columns, rows) => {
+    if columns < page_width or rows < page_height {
+      ui.canvas((edit frame) => draw_too_small(edit frame))
+    } else {
+      ui.intercept_keys(event => take_key(edit state, event))
+      ui.canvas((edit frame) => draw(edit frame, state))
+    }
+  })
+}
+
+// Returns whether the game used this event.
+fn take_key(edit state: App, event: Event) -> Bool {
+  :key(key, :plain) = event else return false
+  command = if state.shows_help {
+    app.Command.close_help
+  } else {
+    keys.command_for(key) else return false
+  }
+
+  state.obey(command)
+  true
+}
+
+fn draw_too_small(edit frame: Frame) {
+  paint_night(edit frame)
+  frame.put(0, 0, "The street needs {page_width}×{page_height}.", theme.plain)
+  frame.put(0, 1, "Enlarge the window, or q quits.", theme.faint)
 }
 
 fn draw(edit frame: Frame, state: App) {
   paint_night(edit frame)
-  if frame.columns < page_width or frame.rows < page_height {
-    frame.put(0, 0, "The street needs {page_width}×{page_height}.", theme.plain)
-    frame.put(0, 1, "Enlarge the window, or q quits.", theme.faint)
-    return
-  }
-
   var page = Frame.new((page_width, page_height))
   paint_night(edit page)
   if state.shows_help { help.draw(edit page) } else { draw_page(edit page, state) }
