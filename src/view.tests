@@ -146,6 +146,14 @@ test "the key that closes the help does nothing else" {
   expect state.current().board.tray.size == 4
 }
 
+test "Shift-Tab closes the help, as any key should" {
+  expect after("?").shows_help and not after("?\x1b[Z").shows_help
+}
+
+test "Backspace takes a tile back on a terminal that sends it as Ctrl-H" {
+  expect melody_after("3 7\x08") == "3..........."
+}
+
 // The last night after these keys are typed.
 fn after(typed: Str) -> App {
   var state = copy last_night
