@@ -19,9 +19,9 @@ test "q quits, and the terminal is put back" {
   expect Stdout.out.contains("Pear Tree Row")
 }
 
-test "Ctrl-C isn't a success" {
+test "Ctrl-C isn't a success, and stops the game even from the help" {
   run_as_written()
-  Stdin.after(1s, "\x03")
+  Stdin.after(1s, each("\x03", "?\x03"))
   expect main() == 130
 }
 

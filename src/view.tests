@@ -1,5 +1,6 @@
 // A Session runs the view with no terminal.
 import random
+import extra/tui { Key, Mods }
 import ./nights
 import ./reading { expect_truthful }
 import ./samples { spelled, winning_moves }
@@ -148,6 +149,17 @@ test "the key that closes the help does nothing else" {
 
 test "Shift-Tab closes the help, as any key should" {
   expect after("?").shows_help and not after("?\x1b[Z").shows_help
+}
+
+test "any key closes the help and leaves the game alone, whatever is held with it" (
+  key: Key,
+  mods: Mods,
+) {
+  var state = copy last_night, session = ui.Session.new((80, 24))
+  state.obey(:open_help)
+  session.send_event(:key(key, mods))
+  expect not render(edit session, edit state).contains("How to play")
+  expect state.plays == last_night.plays and state.index == last_night.index
 }
 
 test "Backspace takes a tile back on a terminal that sends it as Ctrl-H" {
