@@ -35,4 +35,5 @@ SPEC.md is a short brief, so these were decided without the owner.
 - Undo covers every change to a night's board, including a hint and a new tray.
 - Every night is open from the start, and is kept while another is visited. Nothing is saved on
   quitting. A street that's asleep wakes again if a move spoils it.
+- Any key closes the help, even q, and makes no move. Ctrl-H counts as Backspace.
 - A window under 80×24 shows only what it needs. The game takes no keys there, but q quits.

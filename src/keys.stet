@@ -1,9 +1,18 @@
 // What each key does.
-import extra/tui { Key }
+import extra/tui { Key, Mods }
 import ./app { Command }
 import ./harmony { Tile }
 
-pub fn command_for(key: Key) -> Command? {
+pub fn command_with(key: Key, mods: Mods) -> Command? {
+  match (key, mods) {
+    (_, :plain) => command_for(key)
+    // Some terminals send Backspace as Ctrl-H.
+    (:char('h'), :ctrl) => command_for(:backspace)
+    else => none
+  }
+}
+
+fn command_for(key: Key) -> Command? {
   match key {
     :up => :move(:up)
     :down => :move(:down)

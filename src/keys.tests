@@ -32,3 +32,11 @@ test "no other key is a command" {
   others: List<Key> = [:escape, :home, :end, :page_up, :page_down, :insert, :function(1)]
   expect others.all(key => command_for(key) is none)
 }
+
+test "a modifier makes a key do nothing, apart from Ctrl-H" (key: Key, mods: Mods) {
+  if mods is :plain {
+    expect command_with(key, mods) == command_for(key)
+  } else if key is not :char('h') or mods is not :ctrl {
+    expect command_with(key, mods) is none
+  }
+}

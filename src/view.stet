@@ -36,13 +36,13 @@ pub fn show(edit state: App) {
 
 // Returns whether the game used this event.
 fn take_key(edit state: App, event: Event) -> Bool {
-  :key(key, :plain) = event else return false
-  command = if state.shows_help {
-    app.Command.close_help
-  } else {
-    keys.command_for(key) else return false
+  :key(key, mods) = event else return false
+  if state.shows_help {
+    state.obey(:close_help)
+    return mods is :plain  // Ctrl-C and Ctrl-Z go on to stop the program.
   }
 
+  command = keys.command_with(key, mods) else return false
   state.obey(command)
   true
 }
