@@ -38,3 +38,10 @@ test "a new tray starts the night afresh, and undo brings the old one back" {
   state.obey(:move(:undo))
   expect state.current().board == before
 }
+
+test "asking for another tray doesn't deal the same tiles again" {
+  var state = App.new(0, 0)
+  before = copy state.current().board.tray
+  state.obey(:new_tray)
+  expect state.current().board.tray != before
+}
