@@ -1,5 +1,6 @@
 // A sitting: a puzzle for each night, and which of them is on the screen.
 import random { Rng }
+import ./board { has_same_tiles }
 import ./dealer
 import ./nights { Night }
 import ./play { Move, Play }
@@ -57,7 +58,8 @@ pub fn App.obey(edit self, command: Command) {
     was = (old @plays)[night]
     match command {
       :move(move) if night == old @index => play.is_fair(was, move, now)
-      :new_tray if night == old @index => now.history() == was.history() + [now.board]
+      :new_tray if night == old @index =>
+        now.history() == was.history() + [now.board] and not has_same_tiles(was.board, now.board)
       else => now == was
     }
   }

@@ -26,9 +26,13 @@ spec fn Board.held(self, tile: Tile) -> Int {
   @tray.count(each => each == tile) + uses(@round.melody, tile)
 }
 
+pub spec fn has_same_tiles(one: Board, other: Board) -> Bool {
+  every tile: Tile { other.held(tile) == one.held(tile) }
+}
+
 // No tile has been lost or made, and the same arrangement still works.
 pub spec fn is_same_puzzle(before: Board, after: Board) -> Bool {
-  after.answer == before.answer and every tile: Tile { after.held(tile) == before.held(tile) }
+  after.answer == before.answer and has_same_tiles(before, after)
 }
 
 // Makes a puzzle by tipping a working round's tiles into the tray. Returns none if it has a clash.
