@@ -74,7 +74,10 @@ fn App.apply(edit self, command: Command) {
     :move(move) => @plays[@index].make(move)
     :open_help => @shows_help = true
     :close_help => @shows_help = false
-    :new_tray => @plays[@index].swap_tray(dealer.deal(nights.all[@index], edit @rng))
+    :new_tray => {
+      dealt = dealer.deal_another(nights.all[@index], @plays[@index].board, edit @rng)
+      @plays[@index].swap_tray(dealt)
+    }
     :next_night => @index = (@index + 1) % @plays.size
     :previous_night => @index = (@index - 1).floor_mod(@plays.size)
     :carry_on => if @next_awake() is some(index) { @index = index }

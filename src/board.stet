@@ -68,6 +68,13 @@ pub fn Board.is_asleep(self) -> Bool {
 // Whether this tile was dealt, wherever it is now.
 pub fn Board.has_tile(self, tile: Tile) -> Bool { @tray.has(tile) or @round.melody.has(tile) }
 
+// How many of this tile were dealt.
+pub fn Board.count_of(self, tile: Tile) -> Size {
+  claim result == @held(tile)
+
+  @answer.melody.count(slot => slot == tile)
+}
+
 // Returns the tile at this place, if there is one, to the tray.
 pub fn Board.take_back(edit self, place: Size) {
   require place < @round.beats()

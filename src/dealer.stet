@@ -1,7 +1,7 @@
 // Makes puzzles backward: it composes a round that works, and then tips its tiles into the tray.
 // Nothing here has to be trusted, since `Board.deal` refuses a round that has a clash.
 import random { Rng }
-import ./board { Board }
+import ./board { Board, has_same_tiles }
 import ./clashes
 import ./difficulty
 import ./harmony { Tile, every_tile }
@@ -28,6 +28,16 @@ pub fn deal(night: Night, edit rng: Rng) -> Board {
     if effort < least { continue }
     if night.needs_sliding and solver.closest_melody(dealt) is not none { continue }
     return dealt
+  }
+}
+
+// A short night has few enough trays that chance alone would often repeat one.
+pub fn deal_another(night: Night, last: Board, edit rng: Rng) -> Board {
+  claim not has_same_tiles(last, result)
+
+  loop {
+    dealt = deal(night, edit rng)
+    if every_tile.any(tile => dealt.count_of(tile) != last.count_of(tile)) { return dealt }
   }
 }
 
