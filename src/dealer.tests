@@ -1,3 +1,4 @@
+import ./app { App }
 import ./nights
 
 test "every night deals its tray, and playing the answer puts the street to sleep" (seed: u32) {
@@ -35,4 +36,8 @@ test "the last night is much harder than the second, when they're measured afres
     late = difficulty.effort(deal(nights.all[9], edit rng), 1000, edit rng)
     expect early is some(few) and late is some(many) and many > 2 * few
   }
+}
+
+test "night 2, which doesn't warn of its markers, has a melody that works where they're dealt" {
+  expect solver.closest_melody(App.new(40, 1).current().board) is not none
 }
