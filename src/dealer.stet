@@ -16,7 +16,7 @@ const max_copies = 2
 pub fn deal(night: Night, edit rng: Rng) -> Board {
   claim result.round.chart == night.chart and result.round.lifts == night.lifts
   claim result.round.beats() == night.beats
-  claim if night.needs_sliding { solver.must_slide(result) }
+  claim solver.must_slide(result) == night.needs_sliding
 
   (least, most) = night.effort
   loop {
