@@ -25,6 +25,7 @@ SPEC.md is a short brief, so these were decided without the owner.
 - Clashes are judged on the loop once every house has joined. The houses in the picture wait their
   turn, so they wince at a clash across the loop's end only from the second time round.
 - On every night but 1, 2 and 5, the markers begin where no melody works, and the screen says so.
+  On those three, no marker has to move.
 - A marker hops over beats on which another house starts, and round the loop's end. Ada's is fixed.
 - Laying a tile or a rest moves the cursor on. A number that's not in the tray is swapped with its
   next copy to the right. Backspace on an empty beat takes the tile before it.

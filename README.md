@@ -51,7 +51,8 @@ It needs a UTF-8 terminal of at least 80×24, and can be played without color.
 - A slide moves just that marker, to the nearest free beat in its direction. The cursor and the
   picked house stay on the board.
 - A tile counts as fitting exactly when it and its echoes are a sweet gap from every note they meet.
-- If a night asks for markers that have to move, no melody works where they're dealt.
+- If a night asks for markers that have to move, no melody works where they're dealt. On the other
+  nights, one does.
 - The search behind the hints finds a working melody whenever the markers allow one, and no other
   moves fewer of your tiles.
 - A hint is found exactly when the street is awake. It says to move a marker exactly when no melody

@@ -26,7 +26,7 @@ pub fn deal(night: Night, edit rng: Rng) -> Board {
 
     effort = difficulty.effort(dealt, most, edit rng) else continue
     if effort < least { continue }
-    if night.needs_sliding and solver.closest_melody(dealt) is not none { continue }
+    if (solver.closest_melody(dealt) is none) != night.needs_sliding { continue }
     return dealt
   }
 }

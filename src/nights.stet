@@ -10,7 +10,7 @@ pub data Night {
   chart: Chart = :cradle,
   // The least and the most that `difficulty.effort` may say of a tray.
   effort: (Size, Size),
-  // Whether the markers begin where no melody works. Left to chance, they seldom have to move.
+  // Whether the markers begin where no melody works. Otherwise they begin where one does.
   needs_sliding: Bool = false,
 }
 
