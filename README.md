@@ -48,6 +48,7 @@ It needs a UTF-8 terminal of at least 80×24, and can be played without color.
   back exactly one change to the board. So a night's tiles change only when you ask for another
   tray, or undo that. Nothing that you do changes a night other than the one that you're on.
 - Another tray never has the same tiles as the one that it replaces.
+- Laying a tile changes only its beat, or swaps that beat with one that held the same number.
 - A slide moves just that marker, to the nearest free beat in its direction. The cursor and the
   picked house stay on the board.
 - A tile counts as fitting exactly when it and its echoes are a sweet gap from every note they meet.

@@ -96,6 +96,12 @@ pub fn Board.lay(edit self, place: Size, tile: Tile) {
   claim @round.delays == old @round.delays
   claim if (old @tray).has(tile) {
     @round.melody == (old @round.melody).with_item_at(place, tile)
+  } else {
+    was = old @round.melody
+    any source in 0..was.size {
+      was[source] == tile
+        and @round.melody == was.with_item_at(source, was[place]).with_item_at(place, tile)
+    }
   }
 
   replaced = @round.melody[place]
