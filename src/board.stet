@@ -1,7 +1,7 @@
 // One puzzle in play: the player's round, and the tiles that are still in the tray.
 import ./clashes { is_harmonious }
 import ./harmony { Tile }
-import ./round { Round }
+import ./round { Round, with_marker_on }
 
 pub type Board {
   pub readonly round: Round,
@@ -129,11 +129,7 @@ fn next_place_of(melody: [Tile?], tile: Tile, from: Size) -> Size {
 
 pub fn Board.start_on(edit self, house: Size, beat: Size) {
   require 0 < house < @round.houses(), 0 < beat < @round.beats()
-  claim @round.delays[house] == beat
-  claim if not (old @round.delays).has(beat) {
-    @round.delays == (old @round.delays).with_item_at(house, beat)
-  }
-
+  claim @round.delays == with_marker_on(old @round.delays, house, beat)
   claim @round.melody == old @round.melody
 
   @round.start_on(house, beat)

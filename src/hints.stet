@@ -3,6 +3,7 @@
 import ./board { Board, is_same_puzzle }
 import ./clashes { Voices, voices_of, works }
 import ./harmony { Tile }
+import ./round { Round, with_marker_on }
 import ./solver { Melody, keeps, must_slide, solves }
 
 pub type Hint =
@@ -129,15 +130,25 @@ fn can_finish(puzzle: Board) -> Bool {
   true
 }
 
-pub fn Hint.follow(self, edit puzzle: Board) {
-  claim is_same_puzzle(old puzzle, puzzle)
-
-  // It does what the player is told that it did.
-  claim match self {
-    :start_on(house, beat) => puzzle.round.delays[house] == beat
-    :take_back(place, _) => puzzle.round.melody[place] is none
-    :lay(place, tile) => puzzle.round.melody[place] == tile
+// The board has changed as the player is told that it did, and in no other way.
+pub spec fn Hint.leads(self, before: Round, after: Round) -> Bool {
+  match self {
+    :start_on(house, beat) => house < before.houses()
+      and after.delays == with_marker_on(before.delays, house, beat)
+      and after.melody == before.melody
+    :take_back(place, _) => place < before.beats()
+      and after.melody == before.melody.with_item_at(place, none)
+      and after.delays == before.delays
+    :lay(place, tile) => place < before.beats()
+      and after.melody == before.melody.with_item_at(place, tile)
+      and after.delays == before.delays
   }
+}
+
+pub fn Hint.follow(self, edit puzzle: Board) {
+  require if self is :lay(_, tile) { puzzle.tray.has(tile) }
+  claim is_same_puzzle(old puzzle, puzzle)
+  claim @leads(old puzzle.round, puzzle.round)
 
   match self {
     :start_on(house, beat) => puzzle.start_on(house, beat)

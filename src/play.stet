@@ -61,6 +61,11 @@ pub fn Play.new(take dealt: Board) -> Play {
 pub fn Play.make(edit self, move: Move) {
   claim is_fair(old self, move, self)
 
+  // Asking for a hint makes the one move that the player is then told of.
+  claim if move is :hint and hints.next(old @board) is some(hint) {
+    @notice == :hinted(hint) and hint.leads(old @board.round, @board.round)
+  }
+
   before = @snapshot()
   @notice = none
   if move is not :trace_next { @chosen = none }

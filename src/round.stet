@@ -80,10 +80,18 @@ pub fn Round.write(edit self, place: Size, tile: Tile?) {
   @melody[place] = tile
 }
 
-// Moves a neighbor's starting marker. If another neighbor starts there, the two change places.
+// The house starts on this beat. If another started there, the two have changed places.
+pub spec fn with_marker_on(delays: [Size], house: Size, beat: Size) -> [Size] {
+  require house < delays.size
+
+  moved = delays.with_item_at(house, beat)
+  if delays.find(beat) is some(other) { moved.with_item_at(other, delays[house]) } else { moved }
+}
+
+// Moves a neighbor's starting marker.
 pub fn Round.start_on(edit self, house: Size, beat: Size) {
   require 0 < house < @houses(), 0 < beat < @beats()
-  claim @delays[house] == beat
+  claim @delays[house] == beat and @delays == with_marker_on(old @delays, house, beat)
 
   match @delays.find(beat) {
     some(other) => @delays.swap(house, other)
