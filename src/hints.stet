@@ -37,6 +37,11 @@ spec fn is_rescue(puzzle: Board, house: Int, beat: Int) -> Bool {
 pub fn next(puzzle: Board) -> Hint? {
   claim (result is none) == puzzle.is_asleep()
   claim (result is some(:start_on(_, _))) == must_slide(puzzle)
+  claim if result is some(:start_on(house, beat)) {
+    0 < house < puzzle.round.houses()
+      and 0 < beat < puzzle.round.beats()
+      and puzzle.round.delays[house] != beat
+  }
 
   // If one slide can save all that the player has laid, the marker goes nowhere that wouldn't.
   claim if result is some(:start_on(house, beat)) {
@@ -51,6 +56,11 @@ pub fn next(puzzle: Board) -> Hint? {
     place < puzzle.round.beats()
       and puzzle.round.melody[place] == tile
       and every melody: Melody { not finishes(puzzle, melody) }
+  }
+
+  // The tile that's taken back is one that a closest working melody moves.
+  claim if result is some(:take_back(place, tile)) {
+    any melody: Melody { solver.is_closest(puzzle, melody) and melody[place] != tile }
   }
 
   claim if result is some(:lay(place, tile)) {

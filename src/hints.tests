@@ -68,8 +68,19 @@ fn expect_rescue(index: nights.Index, seed: u32, moves: [Move]) {
   for move in moves { played.make(move) }
 
   var puzzle = copy played.board
-  _ = follow_all(edit puzzle)
+  followed = follow_all(edit puzzle)
   expect puzzle.is_asleep()
+
+  // For the markers that they end with, no melody would have moved fewer tiles.
+  var muddle = copy played.board
+  for house in 1..muddle.round.houses() { muddle.start_on(house, puzzle.round.delays[house]) }
+  closest = solver.closest_melody(muddle) else panic("the street fell asleep with these markers")
+  var moved = 0
+  for place, slot in muddle.round.melody {
+    if slot is not none and closest[place] != slot { moved += 1 }
+  }
+
+  expect followed.count(hint => hint is :take_back(_, _)) == moved
 }
 
 type ShortNight = Size where it < 7

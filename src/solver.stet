@@ -32,6 +32,15 @@ pub spec fn tiles_moved(laid: [Tile?], melody: [Tile?]) -> Int {
   moved_before(laid, melody, laid.size)
 }
 
+// It works, and no melody that works moves fewer of the tiles that are laid.
+pub spec fn is_closest(puzzle: Board, closest: [Tile?]) -> Bool {
+  solves(puzzle, closest) and every melody: Melody {
+    if solves(puzzle, melody) {
+      tiles_moved(puzzle.round.melody, closest) <= tiles_moved(puzzle.round.melody, melody)
+    }
+  }
+}
+
 pub spec fn keeps(laid: [Tile?], melody: [Tile?]) -> Bool {
   melody.size == laid.size and every place, slot in laid { slot is none or melody[place] == slot }
 }
@@ -62,13 +71,7 @@ type Search {
 // works.
 pub fn closest_melody(puzzle: Board) -> Melody? {
   claim (result is none) == must_slide(puzzle)
-  claim if result is some(closest) {
-    solves(puzzle, closest) and every melody: Melody {
-      if solves(puzzle, melody) {
-        tiles_moved(puzzle.round.melody, closest) <= tiles_moved(puzzle.round.melody, melody)
-      }
-    }
-  }
+  claim if result is some(closest) { is_closest(puzzle, closest) }
 
   var draft = copy puzzle.round
   for place in 0..draft.beats() { draft.write(place, none) }
