@@ -27,6 +27,8 @@ pub type App {
   claim @plays.size == nights.all.size
 
 pub fn App.new(seed: Int, index: nights.Index) -> App {
+  claim every night, first in result.plays { dealer.is_dealt_for(nights.all[night], first.board) }
+
   var rng = random.new(seed)
   plays = nights.all.map(night => Play.new(dealer.deal(night, edit rng)))
   App { plays, index, rng }
@@ -58,8 +60,9 @@ pub fn App.obey(edit self, command: Command) {
     was = (old @plays)[night]
     match command {
       :move(move) if night == old @index => play.is_fair(was, move, now)
-      :new_tray if night == old @index =>
-        now.history() == was.history() + [now.board] and not has_same_tiles(was.board, now.board)
+      :new_tray if night == old @index => now.history() == was.history() + [now.board]
+        and dealer.is_dealt_for(nights.all[night], now.board)
+        and not has_same_tiles(was.board, now.board)
       else => now == was
     }
   }

@@ -12,11 +12,17 @@ import ./solver
 // A tray of nearly all one number would be dull.
 const max_copies = 2
 
+// It's this night's street, and its markers have to move exactly if the night says so.
+pub spec fn is_dealt_for(night: Night, dealt: Board) -> Bool {
+  dealt.round.chart == night.chart
+    and dealt.round.lifts == night.lifts
+    and dealt.round.beats() == night.beats
+    and solver.must_slide(dealt) == night.needs_sliding
+}
+
 // Keeps composing until a tray is as hard as the night asks for.
 pub fn deal(night: Night, edit rng: Rng) -> Board {
-  claim result.round.chart == night.chart and result.round.lifts == night.lifts
-  claim result.round.beats() == night.beats
-  claim solver.must_slide(result) == night.needs_sliding
+  claim is_dealt_for(night, result)
 
   (least, most) = night.effort
   loop {
@@ -33,7 +39,7 @@ pub fn deal(night: Night, edit rng: Rng) -> Board {
 
 // A short night has few enough trays that chance alone would often repeat one.
 pub fn deal_another(night: Night, last: Board, edit rng: Rng) -> Board {
-  claim not has_same_tiles(last, result)
+  claim is_dealt_for(night, result) and not has_same_tiles(last, result)
 
   loop {
     dealt = deal(night, edit rng)
