@@ -72,7 +72,8 @@ preconditions are checked at run time where they aren't proved.
   works on and where the cursor goes.
 - That the screen shows all this faithfully. On all ten nights, tests read back the notes, markers,
   cursor, ×, letters, tray, ticks, chart and the words that explain a clash, and compare them with
-  their own working of the rules. Colors aren't tested.
+  their own working of the rules. They also check that the tiles, the clashes and the chart keep
+  their colors. Other colors aren't tested.
 - Which gaps each chart has, which nights ask for markers that have to move, and a tray's size.
 - That dealing finishes, that the keys can reach the answer, and that later nights are harder.
 - That h makes the move that the hint says, and that hint after hint ends in sleep and takes back as

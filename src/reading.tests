@@ -1,5 +1,6 @@
 // Reads a screen as a player would, and works out from SPEC.md what it should say. It calls none of
 // the game's rules or drawing code, so it can't share their mistakes.
+import extra/tui { Color, Frame }
 import ./harmony { Tile }
 import ./play { Play }
 import ./round { Round }
@@ -228,4 +229,42 @@ pub fn expect_singing(text: Str, sung: Round, beat: Size) {
 
   heard = text.lines()[2].words().filter_map(word => word.strip_prefix("♪"))
   expect heard.join(" ") == expected.join(" ")
+}
+
+// The color of each cell, by row and column.
+fn colors_of(frame: Frame) -> List<List<Color>> {
+  frame.runs().map(row => row.flat_map(run => List.filled(run.text.char_count(), run.style.color)))
+}
+
+// A number has a color of its own, in the tray and in every echo. Clashes have the color of the
+// chart's sour gaps, which no tile has.
+pub fn expect_colors(frame: Frame, played: Play) {
+  sung = played.board.round
+  screen = Screen(frame.text(), sung)
+  colors = copy colors_of(frame)[screen.top..]
+  (sweet, sour) = (colors[screen.tray_row()][46], colors[screen.tray_row() + 1][46])
+  expect sweet != sour
+  for line, color in [sweet, sour] {
+    row = screen.tray_row() + line
+    for column in 46..80 {
+      if screen.text_at(row, column, column + 1) != "" { expect colors[row][column] == color }
+    }
+  }
+
+  var tiles = List<(Int, Color)>()
+  for index, tile in played.board.tray {
+    tiles.push((tile, colors[screen.tray_row()][15 + 4 * index]))
+  }
+
+  for note in notes_of(sung, sung.melody) {
+    color = colors[note_row(note.house)][middle_of(note.beat)]
+    is_sour = screen.cell(note_row(note.house), note.beat).ends_with("!")
+    expect (color == sour) == is_sour
+    if not is_sour { tiles.push((note.tile, color)) }
+  }
+
+  for (tile, color) in tiles {
+    expect color != sour
+    expect tiles.all(((other, other_color)) => (other == tile) == (other_color == color))
+  }
 }

@@ -337,3 +337,13 @@ test "once all have joined, the houses in the picture sing and wince as the rows
     state.tick()
   }
 }
+
+test "a tile keeps its color in every echo, unless it clashes" {
+  var state = after("n".repeat(each(0..10))), session = ui.Session.new((80, 24))
+  var rng = random.new(1)
+  for key in shuffled_melody_keys(state, edit rng).char_list() {
+    session.send_keys("{key}")
+    frame = session.render((edit provider) => with ui.View = edit provider { show(edit state) })
+    reading.expect_colors(frame, state.current())
+  }
+}
