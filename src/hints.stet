@@ -156,7 +156,7 @@ pub spec fn Hint.leads(self, before: Round, after: Round) -> Bool {
 }
 
 pub fn Hint.follow(self, edit puzzle: Board) {
-  require if self is :lay(_, tile) { puzzle.tray.has(tile) }
+  proved require if self is :lay(_, tile) { puzzle.tray.has(tile) }
   claim is_same_puzzle(old puzzle, puzzle)
   claim @leads(old puzzle.round, puzzle.round)
 
