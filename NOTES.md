@@ -7,6 +7,12 @@ SPEC.md is a short brief, so these were decided without the owner.
   Neighbors may join in any order, though.
 - **Is an empty beat allowed?** Yes, it's a rest, and clashes with nothing. Later trays have fewer
   tiles than the loop has beats.
+- **Should a hint always save the laid tiles if moving markers could?** It doesn't. If any melody
+  works where the markers stand, it takes tiles back, even when one slide would have won. It also
+  never looks for two slides that would save them. Doing so would move markers that needn't move.
+- **Should each night be harder than the last?** They get harder on the whole, but by the game's own
+  measure nights 3 to 6 are about level, and night 9 is easier than night 8.
+- **Should a sitting be saved?** It isn't, and q quits at once, without asking.
 
 ## Rules that must always hold
 1. Every house sings exactly my melody, moved by its own delay and pitch.
@@ -32,9 +38,10 @@ SPEC.md is a short brief, so these were decided without the owner.
 - A ✓ under a tray tile means that it wouldn't clash at the cursor, not that it leads to an answer.
 - A hint makes one move. It moves a marker only if no melody works where they stand. It then picks a
   slide that lets every laid tile stay, or else steps toward the dealer's answer, which may swap two
-  markers. Otherwise it takes back a tile that can't stay, or lays one. Hints are free.
+  markers and names only one. Otherwise it takes back a tile that can't stay, or lays one. Hints are
+  free.
 - Undo covers every change to a night's board, including a hint and a new tray.
-- Every night is open from the start, and is kept while another is visited. Nothing is saved on
-  quitting. A street that's asleep wakes again if a move spoils it.
+- Every night is open from the start, and is kept while another is visited. A street that's asleep
+  wakes again if a move spoils it.
 - Any key closes the help, even q, and makes no move. Ctrl-H counts as Backspace.
 - A window under 80×24 shows only what it needs. The game takes no keys there, but q quits.

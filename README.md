@@ -52,8 +52,8 @@ It needs a UTF-8 terminal of at least 80×24, and can be played without color.
 - A slide moves just that marker, to the nearest free beat in its direction. The cursor and the
   picked house stay on the board.
 - A tile counts as fitting exactly when it and its echoes are a sweet gap from every note they meet.
-- If a night asks for markers that have to move, no melody works where they're dealt. On the other
-  nights, one does.
+- Each tray is dealt for its own night's street. If the night asks for markers that have to move, no
+  melody works where they're dealt. On the other nights, one does.
 - The search behind the hints finds a working melody whenever the markers allow one, and no other
   moves fewer of your tiles.
 - A hint is found exactly when the street is awake. It says to move a marker exactly when no melody
@@ -61,9 +61,12 @@ It needs a UTF-8 terminal of at least 80×24, and can be played without color.
   with those markers. A tile that it says to lay is in the tray, goes on an empty beat, and leaves a
   melody that can be finished.
 - When a hint moves a marker, and sliding one marker would let all your tiles stay, it picks such a
-  slide.
+  slide. A tile that it takes back is one that a closest working melody moves.
+- Taking a hint makes the move that it says, and no other, except that a marker which is in the way
+  changes places with the one that's moved.
 
-The proofs start at a command and stop at the game's state, so they cover neither keys nor drawing.
+The proofs stop at the game's state, so they cover neither keys nor drawing. The rules for laying,
+sliding and taking a hint say what that move does. That the right command makes it is only tested.
 They take the charts as given, and don't say that a call finishes or never panics. Indexes and
 preconditions are checked at run time where they aren't proved.
 
@@ -75,6 +78,8 @@ preconditions are checked at run time where they aren't proved.
   their own working of the rules. They also check that the tiles, the clashes and the chart keep
   their colors. Other colors aren't tested.
 - Which gaps each chart has, which nights ask for markers that have to move, and a tray's size.
-- That dealing finishes, that the keys can reach the answer, and that later nights are harder.
-- That h makes the move that the hint says, and that hint after hint ends in sleep and takes back as
-  few laid tiles as it can.
+- That dealing finishes, that the keys can reach the answer, and that night 10 is much harder than
+  night 2. The nights between don't rise steadily.
+- That hint after hint ends in sleep, and takes back as few laid tiles as the markers that it ends
+  with allow. Other markers might have saved more.
+- That the game takes no keys in a window that's too small, and that any key closes the help.

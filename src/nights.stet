@@ -1,4 +1,4 @@
-// The nights, from the first to the last. Each visits a street whose round is a little harder.
+// The nights, from the first to the last. On the whole, their rounds get harder.
 import ./harmony { Chart, Lift }
 
 pub data Night {
