@@ -123,6 +123,62 @@ test "a night on which a marker has to move says so, and its first hint moves on
   expect screen_after(edit state, "h").contains("so Bo now joins on beat")
 }
 
+fn markers(state: App) -> [Size] { state.current().board.round.delays }
+
+test "a hint slides the marker that wins at once, and leaves the melody alone" {
+  var state = App.new(7, 4)
+  screen = truthful_screen_after(edit state, "2313467h")
+  expect markers(state) == [0, 2] and spelled(state.current().board.round) == "2313467"
+  expect screen.contains("The street falls asleep.") and not screen.contains("now joins")
+  expect truthful_screen_after(edit state, "u").contains(" of 7, on beat")
+  expect markers(state) == [0, 1]
+}
+
+test "of two beats that would save the tiles, a hint picks the earlier" {
+  var state = App.new(7, 1)
+  expect screen_after(edit state, "237573h").contains("The street falls asleep.")
+  expect markers(state) == [0, 2]
+  expect screen_after(edit state, right + right).contains("The street falls asleep.")
+  expect markers(state) == [0, 4]
+}
+
+test "a hint slides a marker to save tiles that don't clash yet, but lead nowhere" {
+  var state = App.new(7, 1)
+  expect screen_after(edit state, "373").contains("All sweet so far")
+  expect screen_after(edit state, "h")
+    .contains("Your tiles can all stay if one marker slides, so Bo now joins on beat 3.")
+  for _ in 0..2 {
+    expect screen_after(edit state, "h").contains("can go on beat")
+  }
+
+  expect screen_after(edit state, "h").contains("The street falls asleep.")
+  expect markers(state) == [0, 2] and spelled(state.current().board.round).starts_with("373")
+}
+
+test "a hint moves no marker if the tiles can stay without that" {
+  var state = App.new(7, 1)
+  expect screen_after(edit state, "357h")
+    .contains("The 2 can go on beat 4. The rest can be finished from here.")
+  expect markers(state) == [0, 1]
+}
+
+test "a hint takes a tile back if no slide would save them all" {
+  var state = App.new(7, 1)
+  expect screen_after(edit state, "772h")
+    .contains("With those markers the tiles couldn't all stay, so the 7 is taken off beat 1.")
+  expect markers(state) == [0, 1]
+}
+
+test "of two houses that could save the tiles, a hint slides the one nearer the top" {
+  var state = App.new(7, 6)
+  expect screen_after(edit state, "h")
+    .contains("No melody worked with those markers, so Bo now joins on beat 3.\n\n")
+  cleo = markers(state)[2]
+  expect screen_after(edit state, "16h")
+    .contains("Your tiles can all stay if one marker slides, so Bo now joins on beat 8.")
+  expect markers(state) == [0, 7, cleo]
+}
+
 test "the street sings in time, and goes dark a little after it's solved" {
   var state = App.new(1, 0), session = ui.Session.new((80, 24)), screen = ""
   for beat in 0..20 {
