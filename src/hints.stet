@@ -34,6 +34,12 @@ spec fn is_rescue(puzzle: Board, house: Int, beat: Int) -> Bool {
     }
 }
 
+spec fn has_rescue(puzzle: Board) -> Bool {
+  any house: Size {
+    any beat: Size { is_rescue(puzzle, house, beat) }
+  }
+}
+
 pub fn next(puzzle: Board) -> Hint? {
   claim (result is none) == puzzle.is_asleep()
   claim (result is some(:start_on(_, _))) == must_slide(puzzle)
@@ -57,6 +63,9 @@ pub fn next(puzzle: Board) -> Hint? {
       and puzzle.round.melody[place] == tile
       and every melody: Melody { not finishes(puzzle, melody) }
   }
+
+  // Good work is never taken apart when one slide would save it.
+  claim if result is some(:take_back(_, _)) { not has_rescue(puzzle) }
 
   // The tile that's taken back is one that a closest working melody moves.
   claim if result is some(:take_back(place, tile)) {
