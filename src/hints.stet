@@ -9,7 +9,9 @@ import ./solver { Melody, keeps, must_slide, solves }
 pub type Hint =
   // No melody works with the markers where they are.
   | start_on(house: Size, beat: Size)
-  // The tiles that are laid can't all stay, with the markers where they are.
+  // Some melody works with the markers where they are, but the tiles that are laid need this slide.
+  | slide(house: Size, beat: Size)
+  // The tiles that are laid can't all stay, with the markers where they are or after one slide.
   | take_back(place: Size, tile: Tile)
   | lay(place: Size, tile: Tile)
 
@@ -40,23 +42,36 @@ spec fn has_rescue(puzzle: Board) -> Bool {
   }
 }
 
-pub fn next(puzzle: Board) -> Hint? {
-  claim (result is none) == puzzle.is_asleep()
-  claim (result is some(:start_on(_, _))) == must_slide(puzzle)
-  claim if result is some(:start_on(house, beat)) {
-    0 < house < puzzle.round.houses()
-      and 0 < beat < puzzle.round.beats()
-      and puzzle.round.delays[house] != beat
-  }
-
-  // If one slide can save all that the player has laid, the marker goes nowhere that wouldn't.
-  claim if result is some(:start_on(house, beat)) {
-    every other_house: Size {
-      every other_beat: Size {
-        if is_rescue(puzzle, other_house, other_beat) { is_rescue(puzzle, house, beat) }
+// No house nearer the top has a rescue, and this house has none on an earlier beat.
+spec fn has_no_rescue_before(puzzle: Board, house: Int, beat: Int) -> Bool {
+  every earlier_house: Size {
+    every earlier_beat: Size {
+      if (earlier_house, earlier_beat) < (house, beat) {
+        not is_rescue(puzzle, earlier_house, earlier_beat)
       }
     }
   }
+}
+
+pub fn next(puzzle: Board) -> Hint? {
+  claim (result is none) == puzzle.is_asleep()
+
+  // A marker moves only if the tiles can't all stay without that.
+  claim if result is some(:start_on(house, beat) | :slide(house, beat)) {
+    0 < house < puzzle.round.houses()
+      and 0 < beat < puzzle.round.beats()
+      and puzzle.round.delays[house] != beat
+      and every melody: Melody { not finishes(puzzle, melody) }
+  }
+
+  // If one slide can save all that the player has laid, the hint makes the first such slide.
+  claim if result is some(:start_on(house, beat) | :slide(house, beat)) and has_rescue(puzzle) {
+    is_rescue(puzzle, house, beat) and has_no_rescue_before(puzzle, house, beat)
+  }
+
+  // The reason that's given for moving a marker is true.
+  claim (result is some(:start_on(_, _))) == must_slide(puzzle)
+  claim if result is some(:slide(house, beat)) { is_rescue(puzzle, house, beat) }
 
   claim if result is some(:take_back(place, tile)) {
     place < puzzle.round.beats()
@@ -84,7 +99,10 @@ pub fn next(puzzle: Board) -> Hint? {
 
   goal = solver.closest_melody(puzzle) else return marker_hint(puzzle)
   for place, slot in puzzle.round.melody {
-    if slot is some(tile) and goal[place] != tile { return :take_back(place, tile) }
+    if slot is some(tile) and goal[place] != tile {
+      if first_rescue(puzzle) is some((house, beat)) { return :slide(house, beat) }
+      return :take_back(place, tile)
+    }
   }
 
   for place, slot in goal {
@@ -100,25 +118,30 @@ pub fn next(puzzle: Board) -> Hint? {
 // Prefers a slide that saves the player's tiles. Failing that, it steps toward the answer's
 // markers.
 fn marker_hint(puzzle: Board) -> Hint {
-  for house in 1..puzzle.round.houses() {
-    for beat in 1..puzzle.round.beats() {
-      invariant every earlier_house: Size {
-        every earlier_beat: Size {
-          if (earlier_house, earlier_beat) < (house, beat) {
-            not is_rescue(puzzle, earlier_house, earlier_beat)
-          }
-        }
-      }
-
-      if slide_rescues(puzzle, house, beat) { return :start_on(house, beat) }
-    }
-  }
+  if first_rescue(puzzle) is some((house, beat)) { return :start_on(house, beat) }
 
   for house, beat in puzzle.answer.delays {
     if puzzle.round.delays[house] != beat { return :start_on(house, beat) }
   }
 
   panic("the answer's melody works with the answer's markers")
+}
+
+fn first_rescue(puzzle: Board) -> (Size, Size)? {
+  claim (result is not none) == has_rescue(puzzle)
+  claim if result is some((house, beat)) {
+    is_rescue(puzzle, house, beat) and has_no_rescue_before(puzzle, house, beat)
+  }
+
+  for house in 1..puzzle.round.houses() {
+    for beat in 1..puzzle.round.beats() {
+      invariant has_no_rescue_before(puzzle, house, beat)
+
+      if slide_rescues(puzzle, house, beat) { return (house, beat) }
+    }
+  }
+
+  none
 }
 
 fn slide_rescues(puzzle: Board, house: Size, beat: Size) -> Bool {
@@ -152,7 +175,7 @@ fn can_finish(puzzle: Board) -> Bool {
 // The board has changed as the player is told that it did, and in no other way.
 pub spec fn Hint.leads(self, before: Round, after: Round) -> Bool {
   match self {
-    :start_on(house, beat) => house < before.houses()
+    :start_on(house, beat) | :slide(house, beat) => house < before.houses()
       and after.delays == with_marker_on(before.delays, house, beat)
       and after.melody == before.melody
     :take_back(place, _) => place < before.beats()
@@ -170,7 +193,7 @@ pub fn Hint.follow(self, edit puzzle: Board) {
   claim @leads(old puzzle.round, puzzle.round)
 
   match self {
-    :start_on(house, beat) => puzzle.start_on(house, beat)
+    :start_on(house, beat) | :slide(house, beat) => puzzle.start_on(house, beat)
     :take_back(place, _) => puzzle.take_back(place)
     // allow(slow-guard): checking that the tile was dealt looks at a dozen tiles.
     :lay(place, tile) => puzzle.lay(place, tile)

@@ -35,12 +35,20 @@ test "a good start is kept, even if it isn't the answer's" {
   expect follow_all(edit puzzle).size == 3 and spelled(puzzle.round).starts_with("51")
 }
 
-test "a tile that clashes with nothing yet is taken back if it leads nowhere" {
+test "tiles that clash with nothing yet, but lead nowhere, are saved by a slide" {
   var puzzle = sample_board()
   puzzle.start_on(2, 3)
   puzzle.lay(0, 1)
   puzzle.lay(1, 3)
   puzzle.lay(2, 3)
+  expect clashes.find(puzzle.round).is_empty()
+  expect follow_all(edit puzzle) == [:slide(1, 4), :lay(4, 5), :lay(5, 5)]
+}
+
+test "a tile that clashes with nothing yet is taken back if it leads nowhere after any slide" {
+  var puzzle = Board.deal(round_of("121436", [(4, 2)])) else panic("it has no clash")
+  puzzle.start_on(1, 4)
+  for place, tile in [1, 2, 4] { puzzle.lay(place, Tile(tile)) }
   expect clashes.find(puzzle.round).is_empty()
   expect follow_all(edit puzzle).count(hint => hint is :take_back(_, _)) == 1
 }
@@ -52,15 +60,23 @@ test "a melody that's one slide from sleep isn't torn up to suit the answer's ma
   expect spelled(puzzle.round) == "121634" and puzzle.is_asleep()
 }
 
-test "a tile is taken back to suit the markers, if some melody works where they stand" {
+test "a slide saves the tiles even if another melody works where the markers stand" {
   var puzzle = Board.deal(round_of("121436", [(4, 2)])) else panic("it has no clash")
   for place, slot in copy puzzle.answer.melody { puzzle.lay(place, slot else panic("it's full")) }
   puzzle.start_on(1, 2)
-  expect next(puzzle) is some(:take_back(_, _))
+  expect solver.closest_melody(puzzle) is not none
+  expect follow_all(edit puzzle) == [:slide(1, 4)] and puzzle.is_asleep()
+}
 
-  // So the hint can't say that the tiles alone were at fault.
-  puzzle.start_on(1, 4)
-  expect puzzle.is_asleep()
+// How many of the laid tiles would have to go, with the markers where they stand.
+fn tiles_to_go(puzzle: Board) -> Int {
+  closest = solver.closest_melody(puzzle) else panic("no melody works with these markers")
+  var moved = 0
+  for place, slot in puzzle.round.melody {
+    if slot is not none and closest[place] != slot { moved += 1 }
+  }
+
+  moved
 }
 
 fn expect_rescue(index: nights.Index, seed: u32, moves: [Move]) {
@@ -71,16 +87,17 @@ fn expect_rescue(index: nights.Index, seed: u32, moves: [Move]) {
   followed = follow_all(edit puzzle)
   expect puzzle.is_asleep()
 
-  // For the markers that they end with, no melody would have moved fewer tiles.
-  var muddle = copy played.board
-  for house in 1..muddle.round.houses() { muddle.start_on(house, puzzle.round.delays[house]) }
-  closest = solver.closest_melody(muddle) else panic("the street fell asleep with these markers")
-  var moved = 0
-  for place, slot in muddle.round.melody {
-    if slot is not none and closest[place] != slot { moved += 1 }
-  }
+  first = followed.find_where(hint => hint is :take_back(_, _)) else return
+  var at_first = copy played
+  for _ in 0..first { at_first.make(:hint) }
 
-  expect followed.count(hint => hint is :take_back(_, _)) == moved
+  // They take back just the tiles that had to go by then, or fewer if a later slide saves the rest.
+  taken = followed.count(hint => hint is :take_back(_, _))
+  if puzzle.round.delays == at_first.board.round.delays {
+    expect taken == tiles_to_go(at_first.board)
+  } else {
+    expect taken < tiles_to_go(at_first.board)
+  }
 }
 
 type ShortNight = Size where it < 7

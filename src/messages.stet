@@ -71,12 +71,19 @@ fn origin(sung: Round, clash: Clash, singer: Singer) -> Text {
 fn notice_text(notice: Notice) -> Text {
   match notice {
     :no_such_tile(tile) => "There's no {tile} among tonight's tiles."
-    :hinted(:start_on(house, beat)) => "No melody worked with those markers, so {theme.residents[house]} now joins on beat {beat + 1}."
+    :hinted(:start_on(house, beat)) =>
+      "No melody worked with those markers, so {joining(house, beat)}."
+    :hinted(:slide(house, beat)) =>
+      "Your tiles can all stay if one marker slides, so {joining(house, beat)}."
     :hinted(:take_back(place, tile)) =>
       "With those markers the tiles couldn't all stay, so the {tile} is taken off beat {place + 1}."
     :hinted(:lay(place, tile)) =>
       "The {tile} can go on beat {place + 1}. The rest can be finished from here."
   }
+}
+
+fn joining(house: Size, beat: Size) -> Text {
+  "{theme.residents[house]} now joins on beat {beat + 1}"
 }
 
 fn good_night(state: App) -> List<Line> {

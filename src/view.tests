@@ -113,7 +113,7 @@ test "a hint makes one move, says what it was, and can be undone" {
   expect state.current().board.tray == [4, 6, 6]
   _ = screen_after(edit state, "u")
   expect state.current().board == dealt
-  expect screen_after(edit state, "1466h").contains("couldn't all stay")
+  expect screen_after(edit state, "14h").contains("can all stay if one marker slides")
   expect screen_after(edit state, "hhhhhhhh").contains("The street falls asleep.")
 }
 
@@ -167,6 +167,7 @@ test "a hint takes a tile back if no slide would save them all" {
   expect screen_after(edit state, "772h")
     .contains("With those markers the tiles couldn't all stay, so the 7 is taken off beat 1.")
   expect markers(state) == [0, 1]
+  expect screen_after(edit state, "hhhhhhhh").contains("The street falls asleep.")
 }
 
 test "of two houses that could save the tiles, a hint slides the one nearer the top" {
