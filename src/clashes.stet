@@ -169,8 +169,27 @@ pub fn fits(round: Round, place: Size, tile: Tile) -> Bool {
   require place < round.beats()
   claim result == agrees_with_all(voices_of(round), round.melody, place, tile)
 
-  var tried = copy round
-  tried.write(place, tile)
-  proof blamed_if_it_disagrees(tried, place, tile)
-  not find(tried).any(clash => clash.has_place(place))
+  // A hint spends its time here, so this looks only at the beats on which the tile is heard.
+  for house in 0..round.houses() {
+    for other in 0..round.houses() {
+      if other != house and not is_sweet_with(round, house, place, tile, other) { return false }
+    }
+  }
+
+  true
+}
+
+// Whether this house could sing this tile at this place, against what another is singing just then.
+fn is_sweet_with(round: Round, house: Size, place: Size, tile: Tile, other: Size) -> Bool {
+  require house < round.houses(), other < round.houses(), other != house, place < round.beats()
+  claim result == every other_place, slot in round.melody {
+    if other_place != place
+        and slot is some(met)
+        and meet(voices_of(round), house, place, other, other_place) {
+      round.chart.is_sweet(gap_between(tile + round.lifts[house], met + round.lifts[other]))
+    }
+  }
+
+  pitch = round.note(other, round.beat_sung(house, place)) else return true
+  round.chart.is_sweet(gap_between(tile + round.lifts[house], pitch))
 }
