@@ -180,6 +180,18 @@ test "of two houses that could save the tiles, a hint slides the one nearer the 
   expect markers(state) == [0, 7, cleo]
 }
 
+test "a hint that swaps two markers names both, and is one step of undo" {
+  var state = App.new(16, 3)
+  told = [
+    "  No melody worked with those markers, so Bo now joins on beat 3.",
+    "  Cleo was on that beat, and now joins on beat 2.",
+  ]
+  expect screen_after(edit state, "h").contains(told.join("\n"))
+  expect markers(state) == [0, 2, 1]
+  _ = screen_after(edit state, "u")
+  expect markers(state) == [0, 1, 2]
+}
+
 test "the street sings in time, and goes dark a little after it's solved" {
   var state = App.new(1, 0), session = ui.Session.new((80, 24)), screen = ""
   for beat in 0..20 {
