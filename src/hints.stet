@@ -3,7 +3,7 @@
 import ./board { Board, is_same_puzzle }
 import ./clashes { Voices, voices_of, works }
 import ./harmony { Tile }
-import ./round { Round, with_marker_on }
+import ./round { Round }
 import ./solver { Melody, keeps, must_slide, solves }
 
 pub type Hint =
@@ -176,7 +176,7 @@ fn can_finish(puzzle: Board) -> Bool {
 pub spec fn Hint.leads(self, before: Round, after: Round) -> Bool {
   match self {
     :start_on(house, beat) | :slide(house, beat) => house < before.houses()
-      and after.delays == with_marker_on(before.delays, house, beat)
+      and after.delays == before.delays.with_item_at(house, beat)
       and after.melody == before.melody
     :take_back(place, _) => place < before.beats()
       and after.melody == before.melody.with_item_at(place, none)

@@ -212,6 +212,40 @@ fn origin(note: Note) -> Text {
   "{names[note.house]} sings the {note.tile} from beat {note.place + 1}{raised}{carried}."
 }
 
+// A hint's words tell of every change that it made, and of nothing else. So doing as they say turns
+// the round before it into the round after it.
+pub fn expect_hint_told(text: Str, before: Round, after: Round) {
+  screen = Screen(text, after)
+  var delays = copy before.delays, melody = copy before.melody
+  for line in 0..3 {
+    words = screen.message(line)
+    for beat in 0..screen.beats {
+      for house, delay in before.delays {
+        if words.ends_with(", so {names[house]} now joins on beat {beat + 1}.") {
+          expect line == 0 and beat != delay
+          delays[house] = beat
+        } else if words == "{names[house]} was on that beat, and now joins on beat {beat + 1}." {
+          expect line == 1 and screen.message(0).ends_with(" joins on beat {delay + 1}.")
+          delays[house] = beat
+        }
+      }
+
+      for tile in 1..=7 {
+        if words.starts_with("The {tile} can go on beat {beat + 1}.") {
+          melody[beat] = Tile(tile)
+        } else if words.ends_with(", so the {tile} is taken off beat {beat + 1}.") {
+          expect melody[beat] == Tile(tile)
+          melody[beat] = none
+        }
+      }
+    }
+  }
+
+  // Sleep has only its own words.
+  told = if text.contains("falls asleep") { before } else { after }
+  expect delays == told.delays and melody == told.melody
+}
+
 // On the second time round, the ♪ is at this beat's number, and the notes by the roofs are those in
 // its column. A house that has sung a working round through is silent, and the ♪ goes with the
 // last.

@@ -341,6 +341,13 @@ fn shuffled_melody_keys(state: App, edit rng: random.Rng) -> Text {
   slots.map(slot => if slot is some(tile) { "{tile}" } else { " " }).join("")
 }
 
+// These lay the whole tray, and then scatter the markers.
+fn muddle_keys(state: App, edit rng: random.Rng) -> Text {
+  var typed = shuffled_melody_keys(state, edit rng)
+  for _ in 1..state.night().lifts.size { typed += down + right.repeat(rng.below(12)) }
+  typed
+}
+
 fn truthful_screen_after(edit state: App, typed: Str) -> Text {
   screen = screen_after(edit state, typed)
   expect_truthful(screen, state.current())
@@ -363,9 +370,7 @@ test "on every night, the screen is truthful with each marker and the cursor on 
 test "Tab traces every clash of a full melody in turn" (index: nights.Index, seed: u32) {
   set_time_limit(120s)
   var state = after("n".repeat(index)), rng = random.new(seed), headings = Set<Text>()
-  var typed = shuffled_melody_keys(state, edit rng)
-  for _ in 1..state.night().lifts.size { typed += down + right.repeat(rng.below(12)) }
-  _ = truthful_screen_after(edit state, typed)
+  _ = truthful_screen_after(edit state, muddle_keys(state, edit rng))
 
   count = clashes.find(state.current().board.round).size
   for _ in 0..count {
@@ -378,6 +383,26 @@ test "Tab traces every clash of a full melody in turn" (index: nights.Index, see
 
   expect headings.size == count
 }
+
+fn expect_hints_told(index: nights.Index, seed: u32) {
+  var state = App.new(seed, index), rng = random.new(seed)
+  _ = screen_after(edit state, muddle_keys(state, edit rng))
+  for _ in 0..state.night().lifts.size + 2 * state.night().tiles {
+    before = copy state.current().board.round
+    screen = screen_after(edit state, "h")
+    reading.expect_hint_told(screen, before, state.current().board.round)
+    if screen.contains("falls asleep") { break }
+  }
+
+  expect state.current().board.is_asleep()
+}
+
+test "each hint from a muddle to sleep says all that it did" (index: nights.Index, seed: u32) {
+  set_time_limit(120s)
+  expect_hints_told(index, seed)
+}
+
+test "so do hints that swap two markers under a full melody" { expect_hints_told(7, 93) }
 
 test "every night but 1, 2 and 5 says that its markers began where no melody works" {
   for night in 1..=10 {
