@@ -6,9 +6,12 @@ import ./harmony { Tile }
 import ./round { Round }
 import ./solver { Melody, keeps, must_slide, solves }
 
+// A house whose marker was in the way of another, and the beat on which it joins instead.
+pub data Displaced { house: Size, beat: Size }
+
 pub type Hint =
   // No melody works with the markers where they are.
-  | start_on(house: Size, beat: Size)
+  | start_on(house: Size, beat: Size, displaced: Displaced?)
   // Some melody works with the markers where they are, but the tiles that are laid need this slide.
   | slide(house: Size, beat: Size)
   // The tiles that are laid can't all stay, with the markers where they are or after one slide.
@@ -55,9 +58,10 @@ spec fn has_no_rescue_before(puzzle: Board, house: Int, beat: Int) -> Bool {
 
 pub fn next(puzzle: Board) -> Hint? {
   claim (result is none) == puzzle.is_asleep()
+  claim if result is some(hint) { hint.suits(puzzle) }
 
   // A marker moves only if the tiles can't all stay without that.
-  claim if result is some(:start_on(house, beat) | :slide(house, beat)) {
+  claim if result is some(:start_on(house, beat, _) | :slide(house, beat)) {
     0 < house < puzzle.round.houses()
       and 0 < beat < puzzle.round.beats()
       and puzzle.round.delays[house] != beat
@@ -65,12 +69,12 @@ pub fn next(puzzle: Board) -> Hint? {
   }
 
   // If one slide can save all that the player has laid, the hint makes the first such slide.
-  claim if result is some(:start_on(house, beat) | :slide(house, beat)) and has_rescue(puzzle) {
+  claim if result is some(:start_on(house, beat, _) | :slide(house, beat)) and has_rescue(puzzle) {
     is_rescue(puzzle, house, beat) and has_no_rescue_before(puzzle, house, beat)
   }
 
   // The reason that's given for moving a marker is true.
-  claim (result is some(:start_on(_, _))) == must_slide(puzzle)
+  claim (result is some(:start_on(_, _, _))) == must_slide(puzzle)
   claim if result is some(:slide(house, beat)) { is_rescue(puzzle, house, beat) }
 
   claim if result is some(:take_back(place, tile)) {
@@ -118,10 +122,13 @@ pub fn next(puzzle: Board) -> Hint? {
 // Prefers a slide that saves the player's tiles. Failing that, it steps toward the answer's
 // markers.
 fn marker_hint(puzzle: Board) -> Hint {
-  if first_rescue(puzzle) is some((house, beat)) { return :start_on(house, beat) }
+  if first_rescue(puzzle) is some((house, beat)) { return :start_on(house, beat, none) }
 
   for house, beat in puzzle.answer.delays {
-    if puzzle.round.delays[house] != beat { return :start_on(house, beat) }
+    from = puzzle.round.delays[house]
+    if from == beat { continue }
+    displaced = puzzle.round.delays.find(beat).map(other => Displaced { house: other, beat: from })
+    return :start_on(house, beat, displaced)
   }
 
   panic("the answer's melody works with the answer's markers")
@@ -175,7 +182,12 @@ fn can_finish(puzzle: Board) -> Bool {
 // The board has changed as the player is told that it did, and in no other way.
 pub spec fn Hint.leads(self, before: Round, after: Round) -> Bool {
   match self {
-    :start_on(house, beat) | :slide(house, beat) => house < before.houses()
+    :start_on(house, beat, some(other)) => house < before.houses()
+      and before.delays.get(other.house) == beat
+      and after.delays
+        == before.delays.with_item_at(house, beat).with_item_at(other.house, other.beat)
+      and after.melody == before.melody
+    :start_on(house, beat, none) | :slide(house, beat) => house < before.houses()
       and after.delays == before.delays.with_item_at(house, beat)
       and after.melody == before.melody
     :take_back(place, _) => place < before.beats()
@@ -187,13 +199,25 @@ pub spec fn Hint.leads(self, before: Round, after: Round) -> Bool {
   }
 }
 
+// A marker's new beat is free unless the hint says who is on it, and a tile to lay is in the tray.
+pub spec fn Hint.suits(self, puzzle: Board) -> Bool {
+  delays = puzzle.round.delays
+  match self {
+    :start_on(house, beat, some(other)) =>
+      delays.get(other.house) == beat and delays.get(house) == other.beat
+    :start_on(_, beat, none) | :slide(_, beat) => not delays.has(beat)
+    :take_back(_, _) => true
+    :lay(_, tile) => puzzle.tray.has(tile)
+  }
+}
+
 pub fn Hint.follow(self, edit puzzle: Board) {
-  proved require if self is :lay(_, tile) { puzzle.tray.has(tile) }
+  proved require @suits(puzzle)
   claim is_same_puzzle(old puzzle, puzzle)
   claim @leads(old puzzle.round, puzzle.round)
 
   match self {
-    :start_on(house, beat) | :slide(house, beat) => puzzle.start_on(house, beat)
+    :start_on(house, beat, _) | :slide(house, beat) => puzzle.start_on(house, beat)
     :take_back(place, _) => puzzle.take_back(place)
     // allow(slow-guard): checking that the tile was dealt looks at a dozen tiles.
     :lay(place, tile) => puzzle.lay(place, tile)

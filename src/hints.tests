@@ -19,7 +19,7 @@ fn follow_all(edit puzzle: Board) -> List<Hint> {
 
 test "a marker is moved only if no melody works without that" {
   stuck = Board.deal(round_of("1212", [(2, 0)])) else panic("it has no clash")
-  expect next(stuck) == :start_on(1, 2)
+  expect next(stuck) == :start_on(1, 2, none)
 
   // These markers aren't the answer's, but they can be made to work.
   var puzzle = sample_board()
@@ -56,7 +56,7 @@ test "a tile that clashes with nothing yet is taken back if it leads nowhere aft
 test "a melody that's one slide from sleep isn't torn up to suit the answer's markers" {
   var puzzle = Board.deal(round_of("121436", [(4, 2)])) else panic("it has no clash")
   for place, tile in [1, 2, 1, 6, 3, 4] { puzzle.lay(place, Tile(tile)) }
-  expect follow_all(edit puzzle) == [:start_on(1, 2)]
+  expect follow_all(edit puzzle) == [:start_on(1, 2, none)]
   expect spelled(puzzle.round) == "121634" and puzzle.is_asleep()
 }
 

@@ -14,7 +14,9 @@ fn line(text: Str, style: Style = theme.plain) -> Line { [Run { text, style }] }
 pub fn of(state: App) -> List<Line> {
   played = state.current()
   if played.board.is_asleep() { return good_night(state) }
-  if played.notice is some(notice) { return [line(notice_text(notice), theme.lamp)] }
+  if played.notice is some(notice) {
+    return notice_lines(notice).map(text => line(text, theme.lamp))
+  }
 
   if played.traced() is some(clash) { return explanation(played.board.round, clash) }
   if played.house > 0 {
@@ -68,10 +70,21 @@ fn origin(sung: Round, clash: Clash, singer: Singer) -> Text {
   text + "."
 }
 
+fn notice_lines(notice: Notice) -> List<Text> {
+  var lines: List<Text> = [notice_text(notice)]
+  if notice is :hinted(:start_on(_, _, some(other))) {
+    lines.push(
+      "{theme.residents[other.house]} was on that beat, and now joins on beat {other.beat + 1}."
+    )
+  }
+
+  lines
+}
+
 fn notice_text(notice: Notice) -> Text {
   match notice {
     :no_such_tile(tile) => "There's no {tile} among tonight's tiles."
-    :hinted(:start_on(house, beat)) =>
+    :hinted(:start_on(house, beat, _)) =>
       "No melody worked with those markers, so {joining(house, beat)}."
     :hinted(:slide(house, beat)) =>
       "Your tiles can all stay if one marker slides, so {joining(house, beat)}."

@@ -24,7 +24,7 @@ test "the longest explanation fits the screen" {
 }
 
 test "a hint's words name its house or its tile, and its beat" {
-  expect notice_text(:hinted(:start_on(3, 10)))
+  expect notice_text(:hinted(:start_on(3, 10, none)))
     == "No melody worked with those markers, so Dev now joins on beat 11."
   expect notice_text(:hinted(:slide(2, 11)))
     == "Your tiles can all stay if one marker slides, so Cleo now joins on beat 12."

@@ -163,7 +163,7 @@ fn Play.take_hint(edit self) {
   hint.follow(edit @board)
   @notice = :hinted(hint)
   match hint {
-    :start_on(house, _) | :slide(house, _) => @house = house
+    :start_on(house, _, _) | :slide(house, _) => @house = house
     :take_back(place, _) | :lay(place, _) => (@house, @cursor, @touched) = (0, place, place)
   }
 }
