@@ -68,6 +68,15 @@ test "a slide saves the tiles even if another melody works where the markers sta
   expect follow_all(edit puzzle) == [:slide(1, 4)] and puzzle.is_asleep()
 }
 
+test "once a tile is taken back, a slide can save the others" {
+  var puzzle = Board.deal(round_of("121436", [(4, 2)])) else panic("it has no clash")
+  puzzle.start_on(1, 4)
+  puzzle.lay(0, 4)
+  for place, tile in [1, 2, 1, 6] { puzzle.lay(2 + place, Tile(tile)) }
+  expect tiles_to_go(puzzle) == 2
+  expect follow_all(edit puzzle) == [:take_back(0, 4), :slide(1, 2), :lay(0, 3), :lay(1, 4)]
+}
+
 // How many of the laid tiles would have to go, with the markers where they stand.
 fn tiles_to_go(puzzle: Board) -> Int {
   closest = solver.closest_melody(puzzle) else panic("no melody works with these markers")
