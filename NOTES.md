@@ -1,18 +1,7 @@
 # Notes
 
 ## Open questions
-SPEC.md is a short brief, so these were decided without the owner.
-- **Who sets a neighbor's pitch?** The puzzle does. The brief only lets the player slide markers.
-- **Can two houses start on the same beat?** No. They would sing in step, which isn't a round.
-  Neighbors may join in any order, though.
-- **Is an empty beat allowed?** Yes, it's a rest, and clashes with nothing. Later trays have fewer
-  tiles than the loop has beats.
-- **Should a hint always save the laid tiles if moving markers could?** It doesn't. If any melody
-  works where the markers stand, it takes tiles back, even when one slide would have won. It also
-  never looks for two slides that would save them. Doing so would move markers that needn't move.
-- **Should each night be harder than the last?** They get harder on the whole, but by the game's own
-  measure nights 3 to 6 are about level, and night 9 is easier than night 8.
-- **Should a sitting be saved?** It isn't, and q quits at once, without asking.
+None.
 
 ## Rules that must always hold
 1. Every house sings exactly my melody, moved by its own delay and pitch.
@@ -22,8 +11,18 @@ SPEC.md is a short brief, so these were decided without the owner.
 5. Every tray that I'm offered has a working arrangement.
 6. No move loses a tile or makes a new one, so I can never spoil a tray for good. Only asking for
    another tray, or undoing that, changes my tiles.
+7. A hint never takes back a tile when one slide would let all my tiles stay, and never moves a
+   marker when they can stay without it.
+8. What a hint says is true, and names every marker that it moved.
+9. Hint after hint ends in sleep, and takes back no more tiles than would have to go with the
+   markers as they stood when it took the first.
 
 ## Other rules
+- The puzzle sets each neighbor's pitch. No two houses start on one beat, but neighbors may join in
+  any order.
+- An empty beat is a rest, and clashes with nothing. Later trays have fewer tiles than beats.
+- The nights need only get harder on the whole.
+- A sitting isn't saved, and q quits at once, without asking.
 - A gap is the difference between two pitches. Charts repeat every 7 steps, and some nights have
   their own. The screen lists every gap that the night's houses can make.
 - A tray holds at most two of any number.
@@ -36,10 +35,16 @@ SPEC.md is a short brief, so these were decided without the owner.
 - Laying a tile or a rest moves the cursor on. A number that's not in the tray is swapped with its
   next copy to the right. Backspace on an empty beat takes the tile before it.
 - A ✓ under a tray tile means that it wouldn't clash at the cursor, not that it leads to an answer.
-- A hint makes one move. It moves a marker only if no melody works where they stand. It then picks a
-  slide that lets every laid tile stay, or else steps toward the dealer's answer, which may swap two
-  markers and names only one. Otherwise it takes back a tile that can't stay, or lays one. Hints are
-  free.
+- A hint is free, comes within half a second, and makes the first of these moves that applies.
+  1. If the laid tiles can all stay with the markers where they stand, it lays a tile.
+  2. If moving one marker to a free beat lets them all stay, it makes that slide. Of several, it
+     picks the house nearest the top, and then the earliest beat.
+  3. If no melody works where the markers stand, it moves one to where the dealer's answer has it.
+     A marker that's already there swaps with it, and a second line says so.
+  4. It takes back a tile that can't stay.
+- A hint that moves a marker says "No melody worked with those markers" if that's so, and otherwise
+  "Your tiles can all stay if one marker slides". One that puts the street to sleep shows only the
+  words for sleep.
 - Undo covers every change to a night's board, including a hint and a new tray.
 - Every night is open from the start, and is kept while another is visited. A street that's asleep
   wakes again if a move spoils it.

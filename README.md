@@ -37,6 +37,9 @@ It needs a UTF-8 terminal of at least 80×24, and can be played without color.
 | Enter | Walks on, once the street is asleep |
 | ?, q | Shows the rules, quits |
 
+A hint keeps the tiles that you've laid if it can, even if a marker has to slide for that. It looks
+for one slide, and never for two, so it may take back a tile that two slides would have saved.
+
 ## What's proved
 - Every house's notes are exactly the melody, moved by its own delay and pitch.
 - The game finds every pair of notes whose gap the chart calls sour, once each, and nothing else.
@@ -56,14 +59,16 @@ It needs a UTF-8 terminal of at least 80×24, and can be played without color.
   melody works where they're dealt. On the other nights, one does.
 - The search behind the hints finds a working melody whenever the markers allow one, and no other
   moves fewer of your tiles.
-- A hint is found exactly when the street is awake. It says to move a marker exactly when no melody
-  works where the markers stand, and to take a tile back only if those that are laid can't all stay
-  with those markers. A tile that it says to lay is in the tray, goes on an empty beat, and leaves a
-  melody that can be finished.
-- When a hint moves a marker, and sliding one marker would let all your tiles stay, it picks such a
-  slide. A tile that it takes back is one that a closest working melody moves.
-- Taking a hint makes the move that it says, and no other, except that a marker which is in the way
-  changes places with the one that's moved.
+- A hint is found exactly when the street is awake. If your tiles can all stay with the markers where
+  they stand, it lays a tile. That tile is in the tray, goes on an empty beat, and leaves a melody
+  that can be finished.
+- Otherwise, if moving one marker to a free beat would let all your tiles stay, it makes that slide.
+  Of several, it picks the house nearest the top, and then the earliest beat.
+- Failing both, it moves a marker if no melody works where they stand. Only if one does work does it
+  take a tile back, and that tile is one that a closest working melody moves.
+- The reason that a hint gives for moving a marker is true.
+- Taking a hint makes the move that it says, and no other. If two markers change places, the hint
+  has both houses and both beats. Putting a hint into words is only tested.
 
 The proofs stop at the game's state, so they cover neither keys nor drawing. The rules for laying,
 sliding and taking a hint say what that move does. That the right command makes it is only tested.
@@ -80,6 +85,9 @@ preconditions are checked at run time where they aren't proved.
 - Which gaps each chart has, which nights ask for markers that have to move, and a tray's size.
 - That dealing finishes, that the keys can reach the answer, and that night 10 is much harder than
   night 2. The nights between don't rise steadily.
-- That hint after hint ends in sleep, and takes back as few laid tiles as the markers that it ends
-  with allow. Other markers might have saved more.
+- That hint after hint ends in sleep, and takes back no more tiles than would have to go with the
+  markers as they stood when it took the first.
+- That a hint's words on the screen give its reason, and name each marker or tile that it moved.
 - That the game takes no keys in a window that's too small, and that any key closes the help.
+
+A hint's speed is only measured by hand. On 48,000 boards of night 10, the slowest took 0.13 s.
