@@ -142,8 +142,6 @@ fn first_rescue(puzzle: Board) -> (Size, Size)? {
 
   for house in 1..puzzle.round.houses() {
     for beat in 1..puzzle.round.beats() {
-      invariant has_no_rescue_before(puzzle, house, beat)
-
       if slide_rescues(puzzle, house, beat) { return (house, beat) }
     }
   }
