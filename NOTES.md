@@ -16,13 +16,18 @@ None.
 8. What a hint says is true, and names every marker that it moved.
 9. Hint after hint ends in sleep, and takes back no more tiles than would have to go with the
    markers as they stood when it took the first.
+10. Quitting and coming back changes nothing: the same keys give the same boards and lamps as if I
+    had stayed.
+11. A lamp never goes backward, and a helped tray never earns a star.
+12. No save, however damaged, gives me a tray without a working arrangement, and the game never
+    overwrites a file that it couldn't open.
 
 ## Other rules
 - The puzzle sets each neighbor's pitch. No two houses start on one beat, but neighbors may join in
   any order.
 - An empty beat is a rest, and clashes with nothing. Later trays have fewer tiles than beats.
 - The nights need only get harder on the whole.
-- A sitting isn't saved, and q quits at once, without asking.
+- q quits at once, without asking.
 - A gap is the difference between two pitches. Charts repeat every 7 steps, and some nights have
   their own. The screen lists every gap that the night's houses can make.
 - A tray holds at most two of any number.
@@ -50,3 +55,22 @@ None.
   wakes again if a move spoils it.
 - Any key closes the help, even q, and makes no move. Ctrl-H counts as Backspace.
 - A window under 80×24 shows only what it needs. The game takes no keys there, but q quits.
+- A night's lamp shows its best result: • if its street has never slept, z if it has but only on
+  helped trays, and ★ if it has on one that wasn't helped.
+- A tray is helped once a hint makes a move on it, whatever is undone or cleared later. A tray dealt
+  by t starts unhelped, and one that undo brings back is as helped as when it was left.
+- The words for sleep have a third line, which says that the night has its star, or that a hint
+  helped. A helped tray on a night that has its star gets none.
+- On a street that's asleep, Enter goes to the next night whose lamp is •, round from 10 to 1. If
+  there's none, the screen says that it was the last lamp.
+- A save has the night that I left, the trays still to be dealt, and each night's tiles, melody,
+  markers, cursor, picked house, lamp and whole undo history. The singing, an open help page, a
+  hint's words and the clash picked by Tab are forgotten.
+- Leaving by q, Ctrl-C, SIGTERM or closing the terminal loses nothing. Being killed outright loses
+  at most the last second, and leaves a save that opens.
+- After 5,000 changes, laying a tile takes under a tenth of a second, and starting under a second.
+- The game won't start on a save that's empty, cut short, not a save, against the rules, unreadable,
+  impossible to create or open in another game. It exits with 1, and one line on standard error
+  names the file and the reason, and suggests `--no-save`.
+- If a save fails during play, the bottom row says so until one works. The game tries again at each
+  change, and on leaving. If that last try fails, it says so on standard error, and q exits with 1.
