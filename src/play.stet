@@ -20,7 +20,7 @@ pub type Move =
 // What the last move has to tell the player.
 pub type Notice = no_such_tile(Tile) | hinted(Hint)
 
-type Snapshot { board: Board, house: Size, cursor: Size }
+type Snapshot { board: Board, house: Size, cursor: Size, is_helped: Bool }
   claim @house < @board.round.houses() and @cursor < @board.round.beats()
 
 pub type Play {
@@ -29,6 +29,8 @@ pub type Play {
   pub readonly house: Size = 0,
   pub readonly cursor: Size = 0,
   pub readonly notice: Notice? = none,
+  // Whether a hint has ever made a move on this tray.
+  pub readonly is_helped: Bool = false,
   // The place that was last worked on. After a tile is laid, that's the one behind the cursor.
   touched: Size = 0,
   // The clash that the player has stepped to. Any other move lets go of it.
@@ -52,8 +54,11 @@ pub spec fn is_fair(before: Play, move: Move, after: Play) -> Bool {
     and after.history() == if after.board == before.board { boards } else { boards + [after.board] }
 }
 
+// For each board of the history, whether its tray had been helped by the time that it was left.
+spec fn Play.helps(self) -> [Bool] { @past.map(earlier => earlier.is_helped) + [@is_helped] }
+
 pub fn Play.new(take dealt: Board) -> Play {
-  claim result.history() == [old dealt]
+  claim result.history() == [old dealt] and not result.is_helped
 
   Play { board: dealt }
 }
@@ -66,6 +71,16 @@ pub fn Play.make(edit self, move: Move) {
     @notice == :hinted(hint) and hint.leads(old @board.round, @board.round)
   }
 
+  // A tray is helped from a hint's first move on. One that undo brings back is as it was left.
+  claim @is_helped
+    == if @board.answer == old @board.answer {
+      old @is_helped or (move is :hint and not (old @board).is_asleep())
+    } else {
+      (old self).helps()[@past.size]
+    }
+
+  claim every at in 0..@past.size { @helps()[at] == (old self).helps()[at] }
+
   before = @snapshot()
   @notice = none
   if move is not :trace_next { @chosen = none }
@@ -76,12 +91,15 @@ pub fn Play.make(edit self, move: Move) {
 // Starts again on another tray. That can be undone too.
 pub fn Play.swap_tray(edit self, take dealt: Board) {
   claim @history() == (old self).history() + [old dealt]
+  claim @helps() == (old self).helps() + [false]
 
   @past.push(Frozen.of(@snapshot()))
   self = Play { board: dealt, past: @past }
 }
 
-fn Play.snapshot(self) -> Snapshot { Snapshot { board: @board, house: @house, cursor: @cursor } }
+fn Play.snapshot(self) -> Snapshot {
+  Snapshot { board: @board, house: @house, cursor: @cursor, is_helped: @is_helped }
+}
 
 fn Play.apply(edit self, move: Move) {
   match move {
@@ -153,6 +171,10 @@ fn Play.clear(edit self) {
 
 fn Play.undo(edit self) {
   earlier = @past.pop() else return
+
+  // A hint can't be unseen, so this changes only with the tray. A new tray has other tiles, and so
+  // another answer.
+  if earlier.board.answer != @board.answer { @is_helped = earlier.is_helped }
   (@board, @house, @cursor, @touched) =
     (earlier.board, earlier.house, earlier.cursor, earlier.cursor)
 }
@@ -161,6 +183,7 @@ fn Play.undo(edit self) {
 fn Play.take_hint(edit self) {
   hint = hints.next(@board) else return
   hint.follow(edit @board)
+  @is_helped = true
   @notice = :hinted(hint)
   match hint {
     :start_on(house, _, _) | :slide(house, _) => @house = house

@@ -1,4 +1,4 @@
-import ./samples { sample_board, spelled }
+import ./samples { round_of, sample_board, spelled, winning_moves }
 
 fn after(moves: [Move]) -> Play {
   var played = Play.new(sample_board())
@@ -86,4 +86,25 @@ test "undo goes back through each change to the board, and stops at the deal" (m
 test "undo puts the cursor back where the change was made" {
   expect after([:lay(1), :lay(3), :sideways(:later), :undo]).cursor == 1
   expect after([:up, :sideways(:later), :down, :undo]).house == 2
+}
+
+test "a hint helps its tray for good, whatever is undone or cleared" (moves: List<Move>) {
+  expect not after(moves.filter(move => move is not :hint)).is_helped
+  expect after([:hint, :undo, :clear]).is_helped and after([Move.hint] + moves).is_helped
+}
+
+test "asking for a hint while the street is asleep doesn't count" {
+  expect not after(winning_moves(sample_board()) + [:hint]).is_helped
+}
+
+test "a new tray starts unhelped, and one that undo brings back is as helped as it was left" {
+  (first, second) = (each(false, true), each(false, true))
+  var played = after(if first { [:hint, :undo] } else { [] })
+  played.swap_tray(Board.deal(round_of("1212", [(2, 0)])) else panic("it has no clash"))
+  expect not played.is_helped
+  played.make(if second { :hint } else { :lay(1) })
+  played.make(:undo)
+  expect played.is_helped == second
+  played.make(:undo)
+  expect played.board == sample_board() and played.is_helped == first
 }
