@@ -67,6 +67,20 @@ pub fn App.obey(edit self, command: Command) {
     }
   }
 
+  // No lamp goes backward.
+  claim every night, now in @plays { now.lamp.rank >= (old @plays)[night].lamp.rank }
+
+  // No star comes of a hint, or of a tray that had one.
+  claim every night, now in @plays {
+    was = (old @plays)[night]
+    if now.lamp is :star and was.lamp is not :star {
+      now.board.is_asleep()
+        and not now.is_helped
+        and not (was.is_helped and now.board.answer == was.board.answer)
+        and (command != :move(:hint) or was.board.is_asleep())
+    }
+  }
+
   before = (@index, @current().board.is_asleep())
   @apply(command)
   if (@index, @current().board.is_asleep()) != before { @time = 0 }

@@ -1,5 +1,6 @@
 // The page of rules and keys.
 import extra/tui { Frame }
+import ./lamps { Lamp }
 import ./theme
 
 const rules = """
@@ -11,8 +12,14 @@ const rules = """
   beat is a rest, and clashes with nothing.
 
   Use every tile and leave no clash, and the street falls asleep. Every tray
-  can be solved.
+  can be solved. Each night's lamp, at the top, shows your best result there:
   """
+
+const lamp_guide: List<(Lamp, Text)> = [
+  (:lit, "never asleep"),
+  (:out, "asleep with hints"),
+  (:star, "asleep with no hints"),
+]
 
 const key_guide: List<(Text, Text)> = [
   ("1-7", "lay that tile, or swap it in if it's already laid"),
@@ -30,9 +37,15 @@ const key_guide: List<(Text, Text)> = [
 pub fn draw(edit page: Frame) {
   page.put(2, 0, "How to play", theme.bold(theme.plain))
   for index, line in rules.lines() { page.put(2, 2 + index, line, theme.plain) }
+  for index, (lamp, meaning) in lamp_guide {
+    (symbol, style) = theme.of_lamp(lamp)
+    page.put(4 + 24 * index, 11, symbol, style)
+    page.put(6 + 24 * index, 11, meaning, theme.plain)
+  }
+
   for index, (key, meaning) in key_guide {
-    page.put(4, 12 + index, key, theme.lamp)
-    page.put(16, 12 + index, meaning, theme.plain)
+    page.put(4, 13 + index, key, theme.lamp)
+    page.put(16, 13 + index, meaning, theme.plain)
   }
 
   page.put(2, page.rows - 1, "Any key goes back to the street.", theme.faint)

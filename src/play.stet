@@ -3,6 +3,7 @@ import ./board { Board, Direction, is_same_puzzle }
 import ./clashes { Clash }
 import ./harmony { Tile }
 import ./hints { Hint }
+import ./lamps { Lamp }
 
 pub type Move =
   | up
@@ -31,6 +32,8 @@ pub type Play {
   pub readonly notice: Notice? = none,
   // Whether a hint has ever made a move on this tray.
   pub readonly is_helped: Bool = false,
+  // The best result on any of this night's trays.
+  pub readonly lamp: Lamp = :lit,
   // The place that was last worked on. After a tile is laid, that's the one behind the cursor.
   touched: Size = 0,
   // The clash that the player has stepped to. Any other move lets go of it.
@@ -58,7 +61,7 @@ pub spec fn is_fair(before: Play, move: Move, after: Play) -> Bool {
 spec fn Play.helps(self) -> [Bool] { @past.map(earlier => earlier.is_helped) + [@is_helped] }
 
 pub fn Play.new(take dealt: Board) -> Play {
-  claim result.history() == [old dealt] and not result.is_helped
+  claim result.history() == [old dealt] and not result.is_helped and result.lamp is :lit
 
   Play { board: dealt }
 }
@@ -81,20 +84,28 @@ pub fn Play.make(edit self, move: Move) {
 
   claim every at in 0..@past.size { @helps()[at] == (old self).helps()[at] }
 
+  // Only sleep changes the lamp, and it then shows the better of this result and the best so far.
+  claim if @board.is_asleep() {
+    @lamp is not :lit and (@lamp is :star) == (old @lamp is :star or not @is_helped)
+  } else {
+    @lamp == old @lamp
+  }
+
   before = @snapshot()
   @notice = none
   if move is not :trace_next { @chosen = none }
   @apply(move)
   if move is not :undo and @board != before.board { @past.push(Frozen.of(before)) }
+  if @board.is_asleep() { @lamp = @lamp.after_sleep(@is_helped) }
 }
 
 // Starts again on another tray. That can be undone too.
 pub fn Play.swap_tray(edit self, take dealt: Board) {
   claim @history() == (old self).history() + [old dealt]
-  claim @helps() == (old self).helps() + [false]
+  claim @helps() == (old self).helps() + [false] and @lamp == old @lamp
 
   @past.push(Frozen.of(@snapshot()))
-  self = Play { board: dealt, past: @past }
+  self = Play { board: dealt, lamp: @lamp, past: @past }
 }
 
 fn Play.snapshot(self) -> Snapshot {

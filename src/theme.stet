@@ -2,6 +2,7 @@
 // said by a character, so the game can be played without them.
 import extra/tui { Color, Style }
 import ./harmony { Tile }
+import ./lamps { Lamp }
 
 const night_sky: Color = :numbered(234)
 
@@ -25,5 +26,13 @@ pub const trace = block(ink(231))
 const tile_colors: [u8; 7] = [153, 149, 229, 183, 43, 215, 69]
 
 pub fn of_tile(tile: Tile) -> Style { ink(tile_colors[tile - 1]) }
+
+pub fn of_lamp(shown: Lamp) -> (Text, Style) {
+  match shown {
+    :lit => ("•", lamp)
+    :out => ("z", faint)
+    :star => ("★", ink(230))
+  }
+}
 
 pub const residents: List<Text> = ["Ada", "Bo", "Cleo", "Dev"]

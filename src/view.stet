@@ -93,12 +93,12 @@ fn draw_page(edit page: Frame, state: App) {
   )
 }
 
-// Each night has a lamp, which goes out when its street is asleep.
+// Each night has a lamp, which shows the best result there.
 fn draw_title(edit page: Frame, state: App) {
   page.put(2, 0, "A Round Down the Street", theme.bold(theme.plain))
   page.put(29, 0, "Night {state.index + 1}: {state.night().street}", theme.lamp)
   for index, played in state.plays {
-    (symbol, style) = if played.board.is_asleep() { ("z", theme.faint) } else { ("•", theme.lamp) }
+    (symbol, style) = theme.of_lamp(played.lamp)
     page.put(
       59 + 2 * index,
       0,

@@ -413,12 +413,42 @@ test "every night but 1, 2 and 5 says that its markers began where no melody wor
   }
 }
 
-test "a night's lamp goes out while its street sleeps, and is lit again if a move spoils it" {
+test "a night won unaided has a star, which stays if a move wakes the street" {
   var state = after("nnn")
-  expect screen_after(edit state, winning_keys(state)).contains("  • • z • • • • • • •")
-  expect screen_after(edit state, "n").contains("  • • z • • • • • • •")
+  expect screen_after(edit state, winning_keys(state)).contains("  • • ★ • • • • • • •")
+  expect screen_after(edit state, "n").contains("  • • ★ • • • • • • •")
   screen = truthful_screen_after(edit state, "p" + backspace)
-  expect screen.contains("• • • • • • • • • •") and screen.contains("with 1 tile to go.")
+  expect screen.contains("  • • ★ • • • • • • •") and screen.contains("with 1 tile to go.")
+}
+
+// The ten lamps, as the top row shows them.
+fn lamps_on(screen: Str) -> Text { screen.lines()[0].words().list().last_items(10).join("") }
+
+test "a helped tray earns a z, even if the hint was undone, and another tray can earn the star" {
+  var state = App.new(7, 0)
+  expect lamps_on(screen_after(edit state, "hu2627")) == "z•••••••••"
+  expect lamps_on(screen_after(edit state, "t")) == "z•••••••••"
+  expect state.current().board.tray == [1, 2, 6, 6]
+  expect lamps_on(screen_after(edit state, "1626")) == "★•••••••••"
+}
+
+test "a helped tray that undo brings back earns no star" {
+  var state = App.new(7, 0)
+  expect lamps_on(screen_after(edit state, "htuu2627")) == "z•••••••••"
+}
+
+test "the hint that puts the street to sleep counts as help" {
+  var state = App.new(7, 0)
+  expect lamps_on(screen_after(edit state, "262h")) == "z•••••••••"
+  expect lamps_on(screen_after(edit state, "u7")) == "z•••••••••"
+}
+
+test "the help explains the lamps, and all of it fits the screen" {
+  var state = copy last_night
+  lines = screen_after(edit state, "?").lines().map(line => line.words().list().join(" "))
+  expect lines[10].ends_with("lamp, at the top, shows your best result there:")
+  expect lines[11] == "• never asleep z asleep with hints ★ asleep with no hints"
+  expect lines[22] == "q quit" and lines[23] == "Any key goes back to the street."
 }
 
 test "once all have joined, the houses in the picture sing and wince as the rows say" {
