@@ -10,7 +10,7 @@ pub type Command =
   | new_tray
   | next_night
   | previous_night
-  // Goes on to a street that's still awake, once this one is asleep.
+  // Goes on to a street that has never slept, once this one is asleep.
   | carry_on
   | open_help
   | close_help
@@ -37,11 +37,25 @@ pub fn App.new(seed: Int, index: nights.Index) -> App {
 pub fn App.night(self) -> read Night { nights.all[@index] }
 pub fn App.current(self) -> read Play { @plays[@index] }
 
-// Returns the first night from this one on, and then from the start, whose street is awake.
-pub fn App.next_awake(self) -> nights.Index? {
-  for distance in 0..@plays.size {
+// How many nights on from this one another is, going round from the last to the first.
+spec fn App.distance_to(self, night: Int) -> Int { (night - @index).floor_mod(10) }
+
+// Returns the first night after this one, and then from the start, whose lamp is still lit.
+pub fn App.next_lit(self) -> nights.Index? {
+  claim if result is some(next) { next != @index and @plays[next].lamp is :lit }
+  claim every night, played in @plays {
+    if night != @index and played.lamp is :lit {
+      result is some(next) and @distance_to(next) <= @distance_to(night)
+    }
+  }
+
+  for distance in 1..@plays.size {
+    invariant every night, played in @plays {
+      if 0 < @distance_to(night) < distance { played.lamp is not :lit }
+    }
+
     index = (@index + distance) % @plays.size
-    if not @plays[index].board.is_asleep() { return index }
+    if @plays[index].lamp is :lit { return index }
   }
 
   none
@@ -97,6 +111,6 @@ fn App.apply(edit self, command: Command) {
     }
     :next_night => @index = (@index + 1) % @plays.size
     :previous_night => @index = (@index - 1).floor_mod(@plays.size)
-    :carry_on => if @next_awake() is some(index) { @index = index }
+    :carry_on => if @current().board.is_asleep() and @next_lit() is some(index) { @index = index }
   }
 }

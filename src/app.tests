@@ -25,7 +25,7 @@ test "carrying on waits for sleep, and visits every street that's still awake" (
   }
 
   expect visited == [7, 8, 9, 0, 1, 2, 3, 4, 5, 6]
-  expect state.next_awake() is none and state.index == 6
+  expect state.next_lit() is none and state.index == 6
 }
 
 test "a new tray starts the night afresh, and undo brings the old one back" {

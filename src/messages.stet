@@ -102,8 +102,17 @@ fn joining(house: Size, beat: Size) -> Text {
 fn good_night(state: App) -> List<Line> {
   headline =
     line("Every note agrees with its echoes. The street falls asleep.", theme.bold(theme.sweet))
-  match state.next_awake() {
-    some(index) => [headline, line("Press Enter to walk on to {nights.all[index].street}.")]
-    none => [headline, line("That was the last lamp in town. Good night!", theme.lamp)]
+  way_on = match state.next_lit() {
+    some(index) => line("Press Enter to walk on to {nights.all[index].street}.")
+    none => line("That was the last lamp in town. Good night!", theme.lamp)
   }
+
+  var lines: List<Line> = [headline, way_on]
+  if not state.current().is_helped {
+    lines.push(line("No hints: this night has its star.", theme.lamp))
+  } else if state.current().lamp is not :star {
+    lines.push(line("A hint helped. Press t for another tray, to try for the star."))
+  }
+
+  lines
 }
