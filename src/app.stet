@@ -1,4 +1,5 @@
 // A sitting: a puzzle for each night, and which of them is on the screen.
+import bytes { Bytes }
 import random { Rng }
 import ./board { has_same_tiles }
 import ./dealer
@@ -32,6 +33,28 @@ pub fn App.new(seed: Int, index: nights.Index) -> App {
   var rng = random.new(seed)
   plays = nights.all.map(night => Play.new(dealer.deal(night, edit rng)))
   App { plays, index, rng }
+}
+
+// All of the game that outlasts the sitting.
+pub data Saved { plays: List<play.Saved>, index: nights.Index, rng: Rng }
+
+pub Saved is Bytes { is_saved = true }
+
+pub fn App.saved(self) -> Saved {
+  Saved { plays: @plays.map(played => played.saved()), index: @index, rng: @rng }
+}
+
+// Returns none if what was saved breaks the game's rules.
+pub fn App.resume(saved: Saved) -> App? {
+  claim if result is some(resumed) {
+    resumed.saved() == saved and resumed.time == 0 and not resumed.shows_help
+  }
+
+  if saved.plays.size != nights.all.size { return none }
+
+  var plays = List<Play>()
+  for index, night in nights.all { plays.push(try Play.resume(night, saved.plays[index])) }
+  App { plays, index: saved.index, rng: saved.rng }
 }
 
 pub fn App.night(self) -> read Night { nights.all[@index] }

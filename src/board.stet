@@ -1,6 +1,6 @@
 // One puzzle in play: the player's round, and the tiles that are still in the tray.
 import ./clashes { is_harmonious }
-import ./harmony { Tile }
+import ./harmony { Tile, every_tile }
 import ./round { Round, with_marker_on }
 
 pub type Board {
@@ -17,6 +17,7 @@ pub type Board {
   claim every tile: Tile {
     @tray.count(each => each == tile) + uses(@round.melody, tile) == uses(@answer.melody, tile)
   }
+  claim @tray.is_sorted()
   claim every method { is_same_puzzle(old self, self) }
 
 pub spec fn uses(melody: [Tile?], tile: Tile) -> Int { melody.count(slot => slot == tile) }
@@ -55,6 +56,30 @@ pub fn Board.deal(answer: Round) -> Board? {
 
   tray.sort()
   Board { round: Round.silent(answer.chart, answer.beats(), answer.lifts), tray, answer }
+}
+
+pub data Parts { round: Round, tray: List<Tile>, answer: Round }
+
+// A saved board is checked against the rules as it's read, since the file may hold anything.
+pub Board is StandIn {
+  is_lossless = true
+
+  fn stand_in(self) -> Parts { Parts { round: @round, tray: @tray, answer: @answer } }
+
+  fn from_stand_in(take parts: Parts) -> Board? {
+    Parts { round, tray, answer } = take parts
+    is_one_street = answer.chart == round.chart
+      and answer.lifts == round.lifts
+      and answer.beats() == round.beats()
+    has_answers_tiles = every_tile.all(tile => {
+      tray.count(each => each == tile) + round.melody.count(slot => slot == tile)
+        == answer.melody.count(slot => slot == tile)
+    })
+
+    if not (is_one_street and has_answers_tiles and tray.is_sorted()) { return none }
+    if not clashes.find(answer).is_empty() { return none }
+    Board { round, tray, answer }
+  }
 }
 
 pub fn Board.is_asleep(self) -> Bool {

@@ -70,3 +70,19 @@ test "a marker stays where it is if every beat is taken" {
   board.slide(each(1, 2), each(Direction.all))
   expect board == dealt
 }
+
+fn board_of(round: Round, tray: [Tile], answer: Round) -> Board? {
+  Board.from_stand_in(Parts { round, tray, answer })
+}
+
+test "a saved board is refused if it has no working arrangement, or other tiles than its answer" {
+  (begun, answer) = (round_of("2...", [(1, 0)]), round_of("1212", [(2, 0)]))
+  expect board_of(begun, [1, 1, 2], answer) is not none
+  expect board_of(begun, [1, 1, 2], round_of("1212", [(1, 0)])) is none
+  expect board_of(begun, [1, 1], answer) is none
+  expect board_of(begun, [1, 1, 2, 2], answer) is none
+  expect board_of(begun, [1, 2, 2], answer) is none
+  expect board_of(begun, [2, 1, 1], answer) is none
+  expect board_of(round_of("2...", [(1, 2)]), [1, 1, 2], answer) is none
+  expect board_of(round_of("2....", [(1, 0)]), [1, 1, 2], answer) is none
+}

@@ -20,6 +20,15 @@ pub spec fn is_dealt_for(night: Night, dealt: Board) -> Bool {
     and solver.must_slide(dealt) == night.needs_sliding
 }
 
+// Whether a board that was saved has this night's street, and a tray such as the night deals.
+pub fn belongs_to(night: Night, saved: Board) -> Bool {
+  saved.round.chart == night.chart
+    and saved.round.lifts == night.lifts
+    and saved.round.beats() == night.beats
+    and saved.answer.melody.count(slot => slot is not none) == night.tiles
+    and every_tile.all(tile => saved.count_of(tile) <= max_copies)
+}
+
 // Keeps composing until a tray is as hard as the night asks for.
 pub fn deal(night: Night, edit rng: Rng) -> Board {
   claim is_dealt_for(night, result)

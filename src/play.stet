@@ -1,9 +1,12 @@
 // A board and the player's hand on it: where the cursor is, and what each move does.
+import bytes { Bytes }
 import ./board { Board, Direction, is_same_puzzle }
 import ./clashes { Clash }
+import ./dealer
 import ./harmony { Tile }
 import ./hints { Hint }
 import ./lamps { Lamp }
+import ./nights { Night }
 
 pub type Move =
   | up
@@ -23,6 +26,8 @@ pub type Notice = no_such_tile(Tile) | hinted(Hint)
 
 type Snapshot { board: Board, house: Size, cursor: Size, is_helped: Bool }
   claim @house < @board.round.houses() and @cursor < @board.round.beats()
+
+pub Snapshot is Bytes
 
 pub type Play {
   pub readonly board: Board,
@@ -64,6 +69,43 @@ pub fn Play.new(take dealt: Board) -> Play {
   claim result.history() == [old dealt] and not result.is_helped and result.lamp is :lit
 
   Play { board: dealt }
+}
+
+// All of a night that outlasts the sitting.
+pub type Saved { past: List<Frozen<Snapshot>>, now: Snapshot, touched: Size, lamp: Lamp }
+
+pub Saved is Bytes
+
+claim every saved: Saved { bytes.try_decode<Saved>(bytes.encode(saved)) == saved }
+
+pub fn Play.saved(self) -> Saved {
+  Saved { past: @past, now: @snapshot(), touched: @touched, lamp: @lamp }
+}
+
+// Returns none if any board isn't this night's, or the lamp has missed that the street is asleep.
+pub fn Play.resume(night: Night, saved: Saved) -> Play? {
+  claim if result is some(resumed) {
+    resumed.saved() == saved and resumed.notice is none and resumed.chosen is none
+  }
+
+  claim if result is some(resumed) {
+    every earlier in resumed.history() { dealer.belongs_to(night, earlier) }
+  }
+
+  now = saved.now
+  if not dealer.belongs_to(night, now.board) { return none }
+  if not saved.past.all(earlier => dealer.belongs_to(night, earlier.board)) { return none }
+  if now.board.is_asleep() and saved.lamp != saved.lamp.after_sleep(now.is_helped) { return none }
+
+  Play {
+    board: now.board,
+    house: now.house,
+    cursor: now.cursor,
+    is_helped: now.is_helped,
+    lamp: saved.lamp,
+    touched: saved.touched,
+    past: saved.past,
+  }
 }
 
 pub fn Play.make(edit self, move: Move) {

@@ -1,3 +1,4 @@
+import ./nights
 import ./samples { round_of, sample_board, spelled, winning_moves }
 
 fn after(moves: [Move]) -> Play {
@@ -107,4 +108,27 @@ test "a new tray starts unhelped, and one that undo brings back is as helped as 
   expect played.is_helped == second
   played.make(:undo)
   expect played.board == sample_board() and played.is_helped == first
+}
+
+// A board for the first night's street.
+fn cottages(answer: Str) -> Board {
+  Board.deal(round_of(answer, [(2, 0)])) else panic("it has a clash")
+}
+
+fn resumes(saved: Saved) -> Bool { Play.resume(nights.all[0], saved) is not none }
+
+test "a saved night is refused if it has a board that the night doesn't deal, even under undo" {
+  expect resumes(Play.new(cottages("1212")).saved())
+
+  var played = Play.new(each(sample_board(), cottages("121."), cottages("1111")))
+  expect not resumes(played.saved())
+  played.swap_tray(cottages("1212"))
+  expect not resumes(played.saved())
+}
+
+test "a saved night is refused if its street sleeps and its lamp doesn't say so" {
+  var played = Play.new(cottages("1212"))
+  for move in winning_moves(played.board) { played.make(move) }
+  expect resumes(played.saved())
+  expect not resumes(Saved { ..played.saved(), lamp: each(Lamp.lit, Lamp.out) })
 }

@@ -1,5 +1,6 @@
 // A round: one looping melody, and the houses that sing it. Only the melody is stored, and each
 // house's notes are worked out from it.
+import bytes { Bytes }
 import ./harmony { Chart, Gap, Lift, Pitch, Tile }
 
 // Houses and beats are counted from 0. The first house starts the round.
@@ -15,9 +16,13 @@ pub type Round {
   claim @delays[0] == 0
   claim every delay in @delays { delay < @melody.size }
   // No two houses start on the same beat.
+  // allow(slow-guard): a save is read only if its checksum is right, and has four houses at most.
   claim every one in 0..@delays.size {
     every other in 0..one { @delays[one] != @delays[other] }
   }
+
+// A round that's read is refused if it breaks those claims.
+pub Round is Bytes
 
 // Returns a round that's all rests, whose houses join one beat apart.
 pub fn Round.silent(chart: Chart, beats: Size, lifts: [Lift]) -> Round {
