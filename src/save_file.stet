@@ -1,0 +1,129 @@
+// The file that holds a save: a header, and a body whose meaning is left to the caller.
+//
+// A running game keeps others out by a lock on the file itself, which holds under any of its names.
+// `io.save` would put an unlocked file in its place, so the file is changed where it stands.
+import crc
+import io
+
+pub table Problem | message: LogLine {
+  empty           | "it's empty"
+  cut_short       | "it's cut short"
+  not_a_save      | "it isn't a save of this game"
+  damaged         | "it's damaged"
+  in_use          | "it's open in another running game"
+  replaced        | "another save has taken its place"
+}
+
+// The header is this, and then the body's offset, size and checksum.
+const signature = "A Round Down the Street\n"
+const header_size = signature.size + 8 + 8 + 4
+
+// A game that has just been told to stop may still be making its last save.
+const lock_wait = 500ms
+
+pub type SaveFile {
+  locked: io.File,
+  // What was last read or saved.
+  pub readonly body: List<u8>,
+}
+
+fn header_for(body: [u8], at: Size) -> List<u8> {
+  var header = copy signature.bytes
+  header.put_le64(u64(at))
+  header.put_le64(u64(body.size))
+  header.put_le32(crc.crc32(0, body))
+  header
+}
+
+fn read_body(file: io.File) -> List<u8> {
+  stat = file.stat()
+  if stat.kind is not :file { fail Problem.not_a_save }
+  if stat.size == 0 { fail Problem.empty }
+
+  header = file.read_exact(0, min(stat.size, header_size)) else fail Problem.cut_short
+  if not signature.bytes.starts_with(header.first_items(signature.size)) { fail Problem.not_a_save }
+
+  fields = header.strip_prefix(signature) else fail Problem.cut_short
+  (some(at), some(size), some(checksum)) =
+    (fields.le64(0), fields.le64(8), fields.le32(16)) else fail Problem.cut_short
+  if i128(at) + i128(size) > stat.size { fail Problem.cut_short }
+  body = file.read_exact(Int(at), Int(size)) else fail Problem.cut_short
+  if crc.crc32(0, body) != checksum { fail Problem.damaged }
+  body
+}
+
+// Makes a save if nothing has its name. It appears whole, or not at all.
+pub fn create(path: Path, body: [u8]) {
+  io.save_new(
+    path,
+    header_for(body, header_size) + body,
+    lock_wait,
+  ) catch io.Error { reason: :exists, .. } {}
+}
+
+// Reads a save, and keeps other games out of it until the result is dropped.
+pub fn SaveFile.open(path: Path) -> SaveFile {
+  // A network disk only locks a file that's open for writing. One that can't be may still be read.
+  locked = io.open_to_write(path, create: false) catch io.Error {
+    reason: :denied | :read_only,
+    ..,
+  } {
+    io.open(path)
+  }
+
+  locked.lock(lock_wait) catch io.Error { reason: :busy, .. } { fail Problem.in_use }
+  body = read_body(locked)
+  SaveFile { locked, body }
+}
+
+// Saves this body at the path that was opened, even if the file has been removed since.
+pub fn SaveFile.write(edit self, path: Path, body: [u8]) {
+  if not io.exists(path) {
+    @body = body
+    create(path, body)
+  }
+
+  file = io.open_to_write(path, create: false)
+  if not file.stat().is_same_file(@locked.stat()) { @take_over(path, file) }
+
+  // Something else may have been written over the save, and that isn't the game's to spoil.
+  _ = read_body(file)
+  overwrite(file, body)
+  @body = body
+}
+
+// Another file has the save's name. It's the game's own only if it holds what was last saved.
+fn SaveFile.take_over(edit self, path: Path, file: io.File) {
+  found = SaveFile.open(path)
+  if found.body != @body or not found.locked.stat().is_same_file(file.stat()) {
+    fail Problem.replaced
+  }
+
+  self = found
+}
+
+// The header only ever points to a whole body, wherever this is stopped. So the new body goes past
+// the end first, and only then takes the old one's place.
+fn overwrite(file: io.File, body: [u8]) {
+  (old_size, new_size) = (file.size(), header_size + body.size)
+  spare = max(old_size, new_size)
+  put_body(file, body, spare) catch e {
+    file.resize(old_size) catch _ {}  // `e` is the failure to report.
+    fail e
+  }
+
+  put_header(file, body, spare)
+  put_body(file, body, header_size)
+  put_header(file, body, header_size)
+  file.resize(new_size)
+}
+
+fn put_body(file: io.File, body: [u8], at: Size) {
+  file.write_at(at, body)
+  file.sync()
+}
+
+fn put_header(file: io.File, body: [u8], at: Size) {
+  file.write_at(0, header_for(body, at))
+  file.sync()
+}

@@ -1,0 +1,120 @@
+import file_details
+import system { FakeDisk }
+
+with Fs, Disk, FileInfo, FileControl = FakeDisk.new()
+
+fn begun(body: Str) -> SaveFile {
+  create("S", body)
+  SaveFile.open("S")
+}
+
+// What the next game would find, were this one killed now.
+fn saved_text() -> Text { read_body(io.open("S")).utf8_lossy() }
+
+test "a save holds the last body that was written, and takes no more room" (
+  bodies: List<List<u8>>,
+) {
+  var save = begun("first")
+  for body in bodies {
+    save.write("S", body)
+    expect read_body(io.open("S")) == body and io.read("S").size == header_size + body.size
+  }
+}
+
+test "creating a save leaves a file that's already there" {
+  io.save("S", "hello")
+  create("S", "new")
+  expect io.read_text("S") == "hello"
+  expect SaveFile.open("S") fails Problem.not_a_save
+}
+
+test "a save that's cut anywhere is refused" {
+  create("S", "the body")
+  whole = io.read("S")
+  for size in 0..whole.size {
+    io.save("S", whole[..size])
+    if size == 0 {
+      expect SaveFile.open("S") fails Problem.empty
+    } else {
+      expect SaveFile.open("S") fails Problem.cut_short
+    }
+  }
+}
+
+test "a save with any one bit changed is refused" {
+  create("S", "the body")
+  whole = io.read("S")
+  for at in 0..whole.size {
+    for bit in 0..8 {
+      var changed = copy whole
+      changed[at] ^= u8(1 << bit)
+      io.save("S", changed)
+      expect SaveFile.open("S") fails Problem.not_a_save | Problem.cut_short | Problem.damaged
+    }
+  }
+}
+
+test "a save is kept from other games, under any name, until it's closed" {
+  var save = begun("one")
+  file_details.make_symlink("S", "link")
+  save.write("S", "two")
+  expect SaveFile.open("S") fails Problem.in_use
+  expect SaveFile.open("link") fails Problem.in_use
+  _ = take save
+  expect SaveFile.open("link").body == "two".bytes
+}
+
+test "a save that's removed, or swapped for a copy of itself, is written and locked again" {
+  var save = begun("one")
+  if each(true, false) { io.remove("S") } else { io.save("S", io.read("S")) }
+  save.write("S", "two")
+  expect saved_text() == "two"
+  expect SaveFile.open("S") fails Problem.in_use
+}
+
+test "a file that takes the save's place during play is left alone" {
+  var save = begun("one")
+  match each(1, 2, 3) {
+    1 => io.save("S", "hello")
+    2 => io.open_to_write("S").write_at(0, "hello")
+    else => {
+      io.remove("S")
+      create("S", "another game's")
+    }
+  }
+
+  before = io.read("S")
+  expect save.write("S", "two") fails Problem.not_a_save | Problem.replaced
+  expect io.read("S") == before
+}
+
+test "a full disk leaves the save as it was, and it's written once there's room" {
+  var save = begun("one")
+  before = io.read("S")
+  Fs.free_bytes = 2
+  expect save.write("S", "a longer one") fails io.Error { reason: :full, .. }
+  expect io.read("S") == before
+  Fs.free_bytes = 1000
+  save.write("S", "a longer one")
+  expect saved_text() == "a longer one"
+}
+
+test "whichever change to the disk fails, the save is the old or the new, and the next try works" {
+  var save = begun("the old body")
+  body = each("new", "a new body that's longer")
+  Fs.failing_changes = [each(0..9)]
+  expect save.write("S", body) fails io.Error { .. }
+  expect saved_text() == "the old body" or saved_text() == body
+  save.write("S", "the next")
+  expect saved_text() == "the next"
+}
+
+test "a power cut at any point leaves the old save or the new" {
+  var save = begun("the old body")
+  body = each("new", "a new body that's longer")
+  Disk.power_loss_after = each(0..10)
+  save.write("S", body) catch _ {}
+  _ = take save
+  Disk.restart(each(0..10))
+  expect saved_text() == "the old body" or saved_text() == body
+}
