@@ -84,6 +84,12 @@ pub fn App.next_lit(self) -> nights.Index? {
   none
 }
 
+pub fn App.go_to(edit self, index: nights.Index) {
+  claim @plays == old @plays
+
+  (@index, @time) = (index, 0)
+}
+
 pub fn App.tick(edit self) {
   claim @plays == old @plays
 

@@ -1,51 +1,103 @@
-// round [--night N] [--seed N]
+// round [--night N] [--seed N] [--save FILE | --no-save]
 //
 // Plays A Round Down the Street on the terminal, until the player quits.
 import cli
 import io
 import screen_io { ScreenIo }
+import settings
 import terminal
 import extra/term_ui as ui
 import ./app { App }
+import ./saving { Trouble }
 import ./view
 
 type NightNumber = Int where 1 <= it <= 10
 
 // A Round Down the Street: lay a lullaby that agrees with its own echoes.
 data Options {
-  night: NightNumber = 1,  // start on this night
-  seed: Int?,              // deal the same trays each time
-}
+  night: NightNumber?,  // start on this night
+  seed: Int?,           // deal a new game the same trays each time, and save it only with --save
+  save: cli.File?,      // keep the game in FILE, and not in ~/.a-round-down-the-street
+  no_save: Bool,        // neither read nor write a save
+} where save is none or not no_save, "--save can't be used with --no-save"
 
-Options is cli.Cli { night as "--night N", seed as "--seed N" }
+Options is cli.Cli {
+  night as "--night N"
+  seed as "--seed N"
+  save as "--save FILE"
+  no_save as "--no-save"
+}
 
 // How long the program has to finish after a signal such as SIGTERM.
 const time_to_stop = 5s
 
-// Takes over the terminal, runs the view until it ends, and then puts the terminal back.
-fn run_on_screen(edit app: App) -> ui.Ending {
-  (ending, received) = terminal.full_screen(time_to_stop, screen => with ScreenIo = screen.io() {
+const way_round: LogLine = "Use --no-save to play without saving."
+
+// Takes over the terminal, plays until the game ends, and then puts the terminal back. Returns the
+// exit code.
+fn run_on_screen(play: fn(terminal.Screen) -> ui.Ending) -> u8 {
+  (ending, received) = terminal.full_screen(time_to_stop, play) catch e {
+    return io.report(1, "round: can't use the terminal: {e}")
+  }
+
+  // If a signal stopped the program, it exits by that signal once main has returned.
+  if received is some(signal) { Signals.exit_with_signal(signal) }
+  match ending {
+    :quit => 0
+    :interrupted => 130  // as a shell reports Ctrl-C
+  }
+}
+
+fn run_view(edit app: App, screen: terminal.Screen) -> ui.Ending {
+  with ScreenIo = screen.io() {
     ui.run(
       edit app,
       ui.Options { uses_mouse: false },
       (edit draft, edit provider) => with ui.View = edit provider { view.show(edit draft) },
     )
-  })
-
-  // If a signal stopped the program, it exits by that signal once main has returned.
-  if received is some(signal) { Signals.exit_with_signal(signal) }
-  ending
+  }
 }
 
-fn main() -> u8 {
-  options = cli.read<Options>("round") catch e { return cli.report(e) }
-  var app = App.new(options.seed else Random.below(Int.max_value()), options.night - 1)
-  ending = run_on_screen(edit app) catch e {
-    return io.report(1, "round: can't use the terminal: {e}")
+fn new_game(options: Options) -> App {
+  App.new(options.seed else Random.below(Int.max_value()), (options.night else 1) - 1)
+}
+
+fn play_unsaved(options: Options) -> u8 {
+  claim never uses files
+
+  var app = new_game(options)
+  run_on_screen(screen => run_view(edit app, screen))
+}
+
+fn play_saved(options: Options, path: Path) -> u8 {
+  var (file, app) = saving.open(path, () => new_game(options)) catch e {
+    return io.report(1, "round: can't open the save {path}: {e.reason}. {way_round}")
   }
 
-  match ending {
-    :quit => 0
-    :interrupted => 130  // as a shell reports Ctrl-C
-  }
+  if options.night is some(night) { app.go_to(night - 1) }
+
+  var last_trouble: Trouble? = none
+  exit_code = run_on_screen(screen => {
+    ending = run_view(edit app, screen)
+
+    // This comes before the terminal is put back, while a signal still can't end the program.
+    as_cleanup(() => saving.write(edit file, path, app.saved())) catch e { last_trouble = e }
+    ending
+  })
+
+  trouble = last_trouble else return exit_code
+  Log.line("round: your progress couldn't be saved in {path}: {trouble.reason}.")
+  if exit_code == 0 { 1 } else { exit_code }
+}
+
+pub fn main() -> u8 {
+  options = cli.read<Options>("round") catch e { return cli.report(e) }
+  if options.save is some(file) { return play_saved(options, file.path()) }
+  if options.no_save or options.seed is not none { return play_unsaved(options) }
+
+  path = (settings.path("HOME/.a-round-down-the-street") catch _ { none }) else return io.report(
+    1,
+    "round: can't find ~/.a-round-down-the-street: HOME doesn't name a folder. {way_round}",
+  )
+  play_saved(options, path)
 }

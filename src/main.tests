@@ -1,9 +1,10 @@
 // These tests run the real main on a fake terminal. Time is simulated, so waiting takes no time.
 import sockets { FakeSignals }
-import system { FakeEnv, FakeLog, FakeStdin, FakeStdout }
+import system { FakeDisk, FakeEnv, FakeLog, FakeStdin, FakeStdout }
 import unix { FakeTerminal }
 
-with Env = FakeEnv.new(),
+with Env = FakeEnv { vars: Map.of_pairs([("HOME", "/here")]) },
+  Fs, Disk, FileInfo, FileControl = FakeDisk.new(),
   Log = FakeLog.new(),
   Signals = FakeSignals.new(),
   Stdin = FakeStdin { input: [], stays_open: true },
@@ -55,4 +56,14 @@ test "--seed deals that seed's trays" {
   Stdin.after(1s, "2")  // Seed 1's first tray is 1 4 6 6.
   Stdin.after(2s, "q")
   expect main() == 0 and Stdout.out.contains("no 2 among")
+}
+
+test "--save with --no-save is a bad option" {
+  Env.arguments = ["--save", "S", "--no-save"]
+  expect main() == 2 and Log.lines.any(line => line.contains("--no-save")) and Fs.files.is_empty()
+}
+
+test "with no home folder, it won't start, and suggests --no-save" {
+  Env.vars = Map()
+  expect main() == 1 and Log.lines.any(line => line.contains("--no-save"))
 }

@@ -1,0 +1,188 @@
+// These tests run the real main for one sitting after another, each on a terminal of its own, on
+// one simulated machine.
+import bytes
+import extra/tui
+import server/scenarios { HostProcess, becomes_true, main_host, read_file_bytes, write_file }
+import ./app { App }
+import ./main
+import ./save_file
+
+const down = "\x1b[B"
+const right = "\x1b[C"
+const home_save = "/here/.a-round-down-the-street"
+
+fn on_a_machine(scene: fn()) {
+  scenarios.run(main.main, autostart: false, settings: ["HOME=/here"], scene)
+}
+
+// The rows of the screen, with each run of spaces as one.
+fn screen_of(game: HostProcess) -> Text {
+  var pane = tui.Pane.new(80, 24, 0)
+  _ = pane.push(game.terminal_output().bytes)
+  pane.frame(0).text().lines().map(line => line.words().list().join(" ")).join("\n")
+}
+
+// Types the keys, and waits for the screen to show all these texts.
+fn press(game: HostProcess, keys: Str, expected: [Text]) {
+  game.type_text(keys)
+  _ = becomes_true(1s, () => expected.all(text => screen_of(game).contains(text)))
+  for text in expected { expect screen_of(game).contains(text) }
+}
+
+fn start(arguments: Str) -> HostProcess {
+  game = scenarios.start_command(arguments, has_terminal: true)
+  press(game, "", ["Night"])
+  game
+}
+
+fn quit_after(game: HostProcess, keys: Str) {
+  game.type_text(keys + "q")
+  expect game.wait_for_exit(1s) == 0
+}
+
+fn play_into_night_2() {
+  game = start("--seed 7 --save S")
+  press(game, "2627", ["★ • • • • • • • • •", "No hints: this night has its star."])
+  quit_after(game, "\r357" + down + right)
+}
+
+test "I come back to the night that I left, with its board, lamps and undo" with scenarios {
+  on_a_machine(() => {
+    play_into_night_2()
+    game = start("--save S")
+    press(game, "", ["Night 2:", "★ • • • • • • • • •", "Ada 3 5 7 [ · ] · ·", "tray 2 3 7 "])
+    press(game, "", ["> Bo · · 3 5 7 ( · )"])
+    press(game, "u", ["> Bo · 3 5 7 ( · ) ·"])
+    press(game, "u", ["> Ada 3 5 [ · ] · · ·"])
+  })
+}
+
+test "a tray is still helped after quitting" with scenarios {
+  on_a_machine(() => {
+    quit_after(start("--seed 7 --save S"), "hu")
+    game = start("--save S")
+    press(game, "2627", [
+      "z • • • • • • • • •",
+      "A hint helped. Press t for another tray, to try for the star.",
+    ])
+    press(game, "t", ["tray 1 2 6 6 ", "z • • • • • • • • •"])
+    press(game, "1626", ["★ • • • • • • • • •"])
+  })
+}
+
+test "--seed without --save writes nothing, and lamps still work" with scenarios {
+  on_a_machine(() => {
+    game = start("--seed 7")
+    press(game, "htuu2627", ["z • • • • • • • • •"])
+    quit_after(game, "")
+    expect main_host().edit_disk(disk => disk.files.is_empty())
+  })
+}
+
+test "t deals what it would have had I stayed, whatever --seed says" with scenarios {
+  on_a_machine(() => {
+    first = start("--seed 7 --save S")
+    press(first, "t", ["tray 1 2 6 6 "])
+    quit_after(first, "")
+    second = start("--seed 99 --save S")
+    press(second, "", ["tray 1 2 6 6 "])
+    press(second, "t", ["tray 1 3 5 7 "])
+    press(second, "uu", ["tray 2 2 6 7 "])
+  })
+}
+
+test "the save is in the home folder, and --no-save or --seed leaves it alone" with scenarios {
+  on_a_machine(() => {
+    first = start("")
+    press(first, "h", ["can go on beat 1."])
+    rows = screen_of(first).lines().filter(row => row.contains("> Ada") or row.starts_with("tray"))
+    quit_after(first, "")
+    second = start("")
+    press(second, "", rows.map(row => "{row}"))
+    quit_after(second, "")
+
+    before = read_file_bytes(home_save)
+    unsaved = start(each("--no-save", "--seed 7"))
+    press(unsaved, "", ["Ada [ · ] · · ·"])
+    quit_after(unsaved, "nh")
+    expect rows.size == 2 and before is not none and read_file_bytes(home_save) == before
+  })
+}
+
+test "leaving by Ctrl-C, a signal or closing the terminal loses nothing" with scenarios {
+  on_a_machine(() => {
+    game = start("--seed 7 --save S")
+    press(game, "2", ["Ada 2 [ · ]"])
+    press(game, "6", ["Ada 2 6 [ · ]"])
+    match each(1, 2, 3, 4) {
+      1 => game.type_text("\x03")
+      2 => game.signal(:term)
+      3 => game.signal(:hup)
+      else => game.close_input()
+    }
+
+    expect game.wait_for_exit(1s) is not none
+    press(start("--save S"), "", ["Ada 2 6 [ · ]"])
+  })
+}
+
+fn expect_refusal(path: Str, reason: Str) {
+  before = main_host().edit_disk(disk => copy disk.files)
+  ended = scenarios.run_command("--save {path}")
+  expect ended.exit_code == 1
+  expect ended.stderr
+    == "round: can't open the save {path}: {reason}. Use --no-save to play without saving.\n"
+  expect main_host().edit_disk(disk => copy disk.files) == before
+}
+
+test "a save that's cut short, empty or no save at all is refused, and left alone" with scenarios {
+  on_a_machine(() => {
+    play_into_night_2()
+    whole = read_file_bytes("S") else panic("it wasn't saved")
+    write_file("S", whole[..whole.size / 2])
+    expect_refusal("S", "it's cut short")
+    write_file("S", "")
+    expect_refusal("S", "it's empty")
+    write_file("S", "hello")
+    expect_refusal("S", "it isn't a save of this game")
+  })
+}
+
+test "a save that's open in another game is refused, and left alone" with scenarios {
+  on_a_machine(() => {
+    play_into_night_2()
+    game = start("--save S")
+    expect_refusal("S", "it's open in another running game")
+    quit_after(game, "u")
+    press(start("--save S"), "", ["> Bo · 3 5 7 ( · ) ·"])
+  })
+}
+
+test "a save that can't be read or created is refused" with scenarios {
+  on_a_machine(() => {
+    expect_refusal("nowhere/S", "no such file or folder")
+    write_file("folder/S", "hello")
+    expect_refusal("folder", "it's a folder")
+    main_host().edit_disk(disk => disk.denied.push("folder/S"))
+    expect_refusal("folder/S", "access is denied")
+  })
+}
+
+test "a whole save whose boards break the rules is refused" with scenarios {
+  on_a_machine(() => {
+    saved = App.new(7, 0).saved()
+    out_of_order = app.Saved { ..saved, plays: saved.plays.reversed() }
+    main_host().run_function(() => save_file.create("S", bytes.encode(out_of_order)))
+    expect_refusal("S", "what it holds breaks the game's rules")
+  })
+}
+
+test "if the last save fails, it says so, and q exits with 1" with scenarios {
+  on_a_machine(() => {
+    game = start("--seed 7 --save S")
+    scenarios.set_disk_fault(:full)
+    game.type_text("2q")
+    expect game.wait_for_exit(1s) == 1
+    expect game.terminal_output().contains("round: your progress couldn't be saved in S")
+  })
+}
