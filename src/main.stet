@@ -5,9 +5,11 @@ import cli
 import io
 import screen_io { ScreenIo }
 import settings
+import tasks
 import terminal
 import extra/term_ui as ui
 import ./app { App }
+import ./autosave { Autosave }
 import ./saving { Trouble }
 import ./view
 
@@ -58,6 +60,20 @@ fn run_view(edit app: App, screen: terminal.Screen) -> ui.Ending {
   }
 }
 
+// Runs the view, and shows the saving task each state that the game reaches.
+fn run_saved_view(edit app: App, screen: terminal.Screen) -> ui.Ending {
+  with ScreenIo = screen.io() {
+    ui.run(
+      edit app,
+      ui.Options { uses_mouse: false, redraw_on: autosave.reported },
+      (edit draft, edit provider) => with ui.View = edit provider {
+        view.show(edit draft, Autosave.is_failing())
+        Autosave.post(draft.saved())
+      },
+    )
+  }
+}
+
 fn new_game(options: Options) -> App {
   App.new(options.seed else Random.below(Int.max_value()), (options.night else 1) - 1)
 }
@@ -78,7 +94,13 @@ fn play_saved(options: Options, path: Path) -> u8 {
 
   var last_trouble: Trouble? = none
   exit_code = run_on_screen(screen => {
-    ending = run_view(edit app, screen)
+    ending = with Autosave = autosave.Mailbox.new() {
+      tasks.cancel_when_with(
+        edit file,
+        () => run_saved_view(edit app, screen),
+        (edit held) => autosave.keep_up(edit held, path),
+      )
+    }
 
     // This comes before the terminal is put back, while a signal still can't end the program.
     as_cleanup(() => saving.write(edit file, path, app.saved())) catch e { last_trouble = e }

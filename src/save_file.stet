@@ -35,7 +35,9 @@ fn header_for(body: [u8], at: Size) -> List<u8> {
   header
 }
 
-fn read_body(file: io.File) -> List<u8> {
+data Contents { at: Size, body: List<u8> }
+
+fn read_contents(file: io.File) -> Contents {
   stat = file.stat()
   if stat.kind is not :file { fail Problem.not_a_save }
   if stat.size == 0 { fail Problem.empty }
@@ -49,7 +51,7 @@ fn read_body(file: io.File) -> List<u8> {
   if i128(at) + i128(size) > stat.size { fail Problem.cut_short }
   body = file.read_exact(Int(at), Int(size)) else fail Problem.cut_short
   if crc.crc32(0, body) != checksum { fail Problem.damaged }
-  body
+  Contents { at: Size(at), body }
 }
 
 // Makes a save if nothing has its name. It appears whole, or not at all.
@@ -72,7 +74,7 @@ pub fn SaveFile.open(path: Path) -> SaveFile {
   }
 
   locked.lock(lock_wait) catch io.Error { reason: :busy, .. } { fail Problem.in_use }
-  body = read_body(locked)
+  body = read_contents(locked).body
   SaveFile { locked, body }
 }
 
@@ -86,8 +88,9 @@ pub fn SaveFile.write(edit self, path: Path, body: [u8]) {
   file = io.open_to_write(path, create: false)
   if not file.stat().is_same_file(@locked.stat()) { @take_over(path, file) }
 
-  // Something else may have been written over the save, and that isn't the game's to spoil.
-  _ = read_body(file)
+  // This fails if something else has been written over the save, which isn't the game's to spoil.
+  found = read_contents(file)
+  trim(file, found)
   overwrite(file, body)
   @body = body
 }
@@ -102,13 +105,25 @@ fn SaveFile.take_over(edit self, path: Path, file: io.File) {
   self = found
 }
 
+// Cuts off what an unfinished save left past the body. Space whose sync has failed stays unsafe
+// until it's cut off, and the header on the disk may still point there.
+fn trim(file: io.File, found: Contents) {
+  end = found.at + found.body.size
+  if file.size() == end { return }
+
+  put_header(file, found.body, found.at)
+  file.resize(end)
+}
+
 // The header only ever points to a whole body, wherever this is stopped. So the new body goes past
 // the end first, and only then takes the old one's place.
 fn overwrite(file: io.File, body: [u8]) {
   (old_size, new_size) = (file.size(), header_size + body.size)
   spare = max(old_size, new_size)
-  put_body(file, body, spare) catch e {
-    file.resize(old_size) catch _ {}  // `e` is the failure to report.
+
+  // The gap is filled too, so that no later write needs new space.
+  put_body(file, List.filled(spare - old_size, u8(0)) + body, old_size) catch e {
+    file.resize(old_size) catch _ {}  // The next save trims it, if this can't.
     fail e
   }
 

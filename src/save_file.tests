@@ -9,7 +9,7 @@ fn begun(body: Str) -> SaveFile {
 }
 
 // What the next game would find, were this one killed now.
-fn saved_text() -> Text { read_body(io.open("S")).utf8_lossy() }
+fn saved_text() -> Text { read_contents(io.open("S")).body.utf8_lossy() }
 
 test "a save holds the last body that was written, and takes no more room" (
   bodies: List<List<u8>>,
@@ -17,7 +17,7 @@ test "a save holds the last body that was written, and takes no more room" (
   var save = begun("first")
   for body in bodies {
     save.write("S", body)
-    expect read_body(io.open("S")) == body and io.read("S").size == header_size + body.size
+    expect read_contents(io.open("S")).body == body and io.read("S").size == header_size + body.size
   }
 }
 
@@ -117,4 +117,14 @@ test "a power cut at any point leaves the old save or the new" {
   _ = take save
   Disk.restart(each(0..10))
   expect saved_text() == "the old body" or saved_text() == body
+}
+
+test "a save that works after a failed one survives a power cut" {
+  var save = begun("the old body")
+  Fs.failing_changes = [each(0..9)]
+  expect save.write("S", "a".repeat(9000)) fails io.Error { .. }
+  save.write("S", "b".repeat(9000))
+  _ = take save
+  Disk.restart(each(0..4))
+  expect saved_text() == "b".repeat(9000)
 }

@@ -186,3 +186,94 @@ test "if the last save fails, it says so, and q exits with 1" with scenarios {
     expect game.terminal_output().contains("round: your progress couldn't be saved in S")
   })
 }
+
+test "a game that's killed outright has saved all but the last second" with scenarios {
+  on_a_machine(() => {
+    killed = start("--seed 7 --save S")
+    killed.type_text("26")
+    scenarios.wait(each(1s, 2s))
+    killed.signal(:kill)
+
+    game = start("--save S --night 4")
+    press(game, "", ["Night 4:"])
+    press(game, "ppp", ["Night 1:", "Ada 2 6 [ · ]"])
+  })
+}
+
+const warning = "\nYour progress isn't being saved."
+
+test "while saves fail, play goes on under a warning, until a change is saved" with scenarios {
+  on_a_machine(() => {
+    game = start("--seed 7 --save S")
+    scenarios.set_disk_fault(each(scenarios.DiskFault.full, scenarios.DiskFault.error))
+    press(game, "2", [warning])
+    press(game, "6", [warning, "Ada 2 6 [ · ]"])
+    expect screen_of(game).ends_with(warning)
+
+    scenarios.set_disk_fault(:ok)
+    press(game, "2", ["q quit"])
+    expect not screen_of(game).contains(warning)
+    game.signal(:kill)
+    press(start("--save S"), "", ["Ada 2 6 2 [ · ]"])
+  })
+}
+
+test "the try on leaving saves what earlier ones couldn't" with scenarios {
+  on_a_machine(() => {
+    game = start("--seed 7 --save S")
+    scenarios.set_disk_fault(:full)
+    press(game, "26", [warning])
+    scenarios.set_disk_fault(:ok)
+    quit_after(game, "")
+    press(start("--save S"), "", ["Ada 2 6 [ · ]"])
+  })
+}
+
+test "keys don't wait for a slow disk, and quitting in the middle of a save loses nothing"
+    with scenarios {
+  on_a_machine(() => {
+    game = start("--seed 7 --save S")
+    scenarios.set_disk_fault(:slow(200ms))
+    game.type_text("2")
+    scenarios.wait(each(150ms, 350ms, 550ms, 750ms))
+    game.type_text("6")
+    expect becomes_true(50ms, () => screen_of(game).contains("Ada 2 6 [ · ]"))
+    game.type_text("q")
+    expect game.wait_for_exit(5s) == 0
+    scenarios.set_disk_fault(:ok)
+    press(start("--save S"), "", ["Ada 2 6 [ · ]"])
+  })
+}
+
+test "of two games that start at once on a new save, just one plays" with scenarios {
+  on_a_machine(() => {
+    games = simulate(only: [], () => {
+      both = [1, 2].map(_ => scenarios.start_command("--seed 7 --save S", has_terminal: true))
+      scenarios.wait(1m)
+      both
+    })
+
+    expect games.count(game => game.exit_code() == 1) == 1
+    expect games.count(game => screen_of(game).contains("tray 2 2 6 7")) == 1
+  })
+}
+
+// Dealing is slow in a test build, and the next test runs once for each fault.
+const dealt = App.new(7, 0)
+
+test "whatever fails during play, the save opens on a board that I had" with scenarios {
+  on_a_machine(() => {
+    main_host().run_function(() => save_file.create("S", bytes.encode(dealt.saved())))
+    quit_after(start("--save S"), "2")
+    simulate(() => {
+      game = scenarios.start_command("--save S", has_terminal: true)
+      game.type_text("6")
+      scenarios.wait(1s)
+      game.type_text("2q")
+      _ = game.wait_for_exit(1m)
+    })
+
+    screen = screen_of(start("--save S"))
+    expect ["Ada 2 [ · ]", "Ada 2 6 [ · ]", "Ada 2 6 2 [ · ]"].any(row => screen.contains(row))
+  })
+}

@@ -17,9 +17,10 @@ const page_height = 24
 
 const chart_column = 46
 const beat_time = 500ms
+const key_reminder = "1-7 lay  Space rest  Arrows move  Tab clash  u undo  h hint  ? help  q quit"
 
 // This runs again after every key or timer, so change the state only inside a handler.
-pub fn show(edit state: App) {
+pub fn show(edit state: App, is_save_failing: Bool = false) {
   if ui.is_pressed(:char('q')) { ui.quit() }
   if ui.every("beat", beat_time) { state.tick() }
 
@@ -29,7 +30,7 @@ pub fn show(edit state: App) {
       ui.canvas((edit frame) => draw_too_small(edit frame))
     } else {
       ui.intercept_keys(event => take_key(edit state, event))
-      ui.canvas((edit frame) => draw(edit frame, state))
+      ui.canvas((edit frame) => draw(edit frame, state, is_save_failing))
     }
   })
 }
@@ -53,11 +54,11 @@ fn draw_too_small(edit frame: Frame) {
   frame.put(0, 1, "Enlarge the window, or q quits.", theme.faint)
 }
 
-fn draw(edit frame: Frame, state: App) {
+fn draw(edit frame: Frame, state: App, is_save_failing: Bool) {
   paint_night(edit frame)
   var page = Frame.new((page_width, page_height))
   paint_night(edit page)
-  if state.shows_help { help.draw(edit page) } else { draw_page(edit page, state) }
+  if state.shows_help { help.draw(edit page) } else { draw_page(edit page, state, is_save_failing) }
   frame.put_frame((frame.columns - page_width) / 2, (frame.rows - page_height) / 2, page)
 }
 
@@ -66,7 +67,7 @@ fn paint_night(edit frame: Frame) {
   for row in 0..frame.rows { frame.put(0, row, blank, theme.plain) }
 }
 
-fn draw_page(edit page: Frame, state: App) {
+fn draw_page(edit page: Frame, state: App, is_save_failing: Bool) {
   played = state.current()
   draw_title(edit page, state)
   street.draw(edit page, 1, played.board, state.time)
@@ -85,12 +86,11 @@ fn draw_page(edit page: Frame, state: App) {
   draw_chart(edit page, tray_top, played)
   for index, line in messages.of(state) { page.put_row(2, tray_top + 3 + index, line) }
 
-  page.put(
-    2,
-    page_height - 1,
-    "1-7 lay  Space rest  Arrows move  Tab clash  u undo  h hint  ? help  q quit",
-    theme.faint,
-  )
+  if is_save_failing {
+    page.put(2, page_height - 1, "Your progress isn't being saved.", theme.sour)
+  } else {
+    page.put(2, page_height - 1, key_reminder, theme.faint)
+  }
 }
 
 // Each night has a lamp, which shows the best result there.

@@ -23,8 +23,9 @@ fn main() {
     input_permit: exec.any_input(),
   }
 
-  :started(child) =
-    exec.start("{program} {exec.any_argument("--no-save")}", options) else panic("it didn't start")
+  // Without --no-save, this would play on the real save of whoever runs it.
+  command = exec.any_command(program.words() + ["--no-save"])
+  :started(child) = exec.start(command, options) else panic("it didn't start")
   terminal = Exec.stream(child, :input) else panic("it has no terminal")
   var screen = tui.Pane.new(80, 24, 0)
   for night in 1..=10 {
