@@ -1,0 +1,194 @@
+#!/usr/bin/env python3
+"""Plays the built program, $PROGRAM, on a real disk: kills, a closed terminal and 5,000 changes."""
+import codecs
+import fcntl
+import os
+import pty
+import re
+import resource
+import select
+import signal
+import struct
+import subprocess
+import termios
+import time
+
+KEYS = "? help q quit"
+WARNING = "Your progress isn't being saved."
+PIECE = re.compile(r"\x1b\[([^@-~]*)([@-~])|([^\x1b])", re.S)
+
+
+class Game:
+    def __init__(self, *arguments):
+        self.keyboard, terminal = pty.openpty()
+        fcntl.ioctl(terminal, termios.TIOCSWINSZ, struct.pack("4H", 24, 80, 0, 0))
+        self.process = subprocess.Popen(
+            [os.environ["PROGRAM"], *arguments],
+            stdin=terminal,
+            stdout=terminal,
+            stderr=terminal,
+            # The home folder is the script's own, so a player's save is out of reach.
+            env={"HOME": os.getcwd(), "TERM": "xterm", "LANG": "C.UTF-8"},
+            start_new_session=True,
+            preexec_fn=lambda: fcntl.ioctl(0, termios.TIOCSCTTY, 0),
+        )
+        os.close(terminal)
+        self.cells, self.row, self.column, self.unread = {}, 0, 0, ""
+        self.decoder = codecs.getincrementaldecoder("utf-8")()
+        self.press("", KEYS)
+
+    def draw(self):
+        self.unread += self.decoder.decode(os.read(self.keyboard, 65536))
+        at = 0
+        while piece := PIECE.match(self.unread, at):
+            numbers, command, char = piece.groups()
+            at = piece.end()
+            if command == "H":
+                row, _, column = numbers.partition(";")
+                self.row, self.column = int(row or 1) - 1, int(column or 1) - 1
+            elif command == "K":
+                self.cells.update({(self.row, column): " " for column in range(self.column, 80)})
+            elif char:
+                self.cells[self.row, self.column] = char
+                self.column += 1
+        self.unread = self.unread[at:]
+
+    def screen(self):
+        rows = ("".join(self.cells.get((row, at), " ") for at in range(80)) for row in range(24))
+        return "\n".join(" ".join(row.split()) for row in rows)
+
+    def press(self, keys, expected):
+        os.write(self.keyboard, keys.encode())
+        deadline = time.monotonic() + 30
+        while expected not in self.screen():
+            assert time.monotonic() < deadline, f"no {expected!r} in\n{self.screen()}"
+            if select.select([self.keyboard], [], [], 1)[0]:
+                self.draw()
+
+    def watch(self, seconds):
+        deadline = time.monotonic() + seconds
+        while (left := deadline - time.monotonic()) > 0:
+            if select.select([self.keyboard], [], [], left)[0]:
+                self.draw()
+
+    def end(self):
+        try:
+            while select.select([self.keyboard], [], [], 30)[0] and os.read(self.keyboard, 65536):
+                pass
+        except OSError:
+            pass  # On Linux, this is how a read says that the program has closed the terminal.
+        os.close(self.keyboard)
+        return self.process.wait(30)
+
+    def quit(self):
+        os.write(self.keyboard, b"q")
+        return self.end()
+
+    def kill(self):
+        self.process.kill()
+        self.end()
+
+
+def expect_saved(path, expected):
+    game = Game("--save", path)
+    game.press("", expected)
+    assert game.quit() == 0
+
+
+def seconds_for(work):
+    began = time.monotonic()
+    work()
+    return time.monotonic() - began
+
+
+def the_save_is_in_the_home_folder():
+    assert Game().quit() == 0
+    assert os.listdir() == [".a-round-down-the-street"]
+
+
+def closing_the_terminal_or_sigterm_loses_nothing():
+    game = Game("--seed", "7", "--save", "left")
+    game.press("26", "Ada 2 6 [")
+    os.close(game.keyboard)
+    assert game.process.wait(30) == -signal.SIGHUP
+
+    game = Game("--save", "left")
+    game.press("2", "Ada 2 6 2 [")
+    game.process.terminate()
+    assert game.end() == -signal.SIGTERM
+    expect_saved("left", "Ada 2 6 2 [")
+
+
+def a_kill_loses_a_second_at_most_even_while_keys_pile_up():
+    game = Game("--seed", "7", "--save", "killed")
+    game.press("26p" + "t" * 500, "Night 10")
+    game.watch(1)
+    game.kill()
+    game = Game("--save", "killed", "--night", "1")
+    game.press("", "Ada 2 6 [")
+    assert game.quit() == 0
+
+
+def a_second_game_is_refused_while_the_first_saves():
+    game = Game("--seed", "7", "--save", "busy")
+    os.symlink("busy", "link")
+    second = subprocess.Popen([os.environ["PROGRAM"], "--save", "link"], stderr=subprocess.PIPE)
+    while second.poll() is None:
+        os.write(game.keyboard, b"n")
+        game.watch(0.05)
+    assert second.returncode == 1 and b"another running game" in second.stderr.read()
+    assert game.quit() == 0
+    expect_saved("link", "Night")
+    assert os.path.islink("link")
+
+
+def play_goes_on_while_the_save_is_out_of_reach():
+    os.mkdir("folder")
+    game = Game("--seed", "7", "--save", "folder/S")
+    os.rename("folder", "away")
+    game.press("2", WARNING)
+    os.rename("away", "folder")
+    game.press("6", KEYS)
+    if hasattr(resource, "prlimit"):
+        resource.prlimit(game.process.pid, resource.RLIMIT_FSIZE, (100, 100))
+        game.press("2", WARNING)
+        assert game.quit() == 1
+    else:
+        assert game.quit() == 0
+    expect_saved("folder/S", "Ada 2 6 [")
+
+
+def five_thousand_changes_are_quick_and_all_kept():
+    game = Game("--seed", "1", "--night", "10", "--save", "long")
+    for _ in range(10):
+        game.press("3\x7f" * 250 + "?", "How to play")
+        game.press("x", KEYS)
+    assert game.quit() == 0
+
+    # Other scripts run beside this one, so it goes by the middle time of five.
+    starts, lays = [], []
+    for _ in range(5):
+        opened = []
+        starts.append(seconds_for(lambda: opened.append(Game("--save", "long"))))
+        lays.append(seconds_for(lambda: opened[0].press("3", "Ada 3 [")))
+        opened[0].press("u", "Ada [ · ]")
+        assert opened[0].quit() == 0
+    print(f"starting took at most {max(starts):.3f} s, and laying a tile {max(lays):.3f} s")
+    assert sorted(starts)[2] < 1 and sorted(lays)[2] < 0.1
+
+    game = Game("--save", "long")
+    for _ in range(9):
+        game.press("u" * 500 + "?", "How to play")
+        game.press("x", KEYS)
+    game.press("u" * 499 + "?", "How to play")
+    game.press("x", "Ada 3 [")
+    game.press("u", "Ada [ · ]")
+    assert game.quit() == 0
+
+
+the_save_is_in_the_home_folder()
+closing_the_terminal_or_sigterm_loses_nothing()
+a_kill_loses_a_second_at_most_even_while_keys_pile_up()
+a_second_game_is_refused_while_the_first_saves()
+play_goes_on_while_the_save_is_out_of_reach()
+five_thousand_changes_are_quick_and_all_kept()
