@@ -47,7 +47,16 @@ pub fn App.saved(self) -> Saved {
 // Returns none if what was saved breaks the game's rules.
 pub fn App.resume(saved: Saved) -> App? {
   claim if result is some(resumed) {
-    resumed.saved() == saved and resumed.time == 0 and not resumed.shows_help
+    resumed.saved() == saved
+      and resumed.time == 0
+      and not resumed.shows_help
+      and every played in resumed.plays { played == played.afresh() }
+  }
+
+  claim if result is some(resumed) {
+    every night, played in resumed.plays {
+      every earlier in played.history() { dealer.belongs_to(nights.all[night], earlier) }
+    }
   }
 
   if saved.plays.size != nights.all.size { return none }
@@ -55,6 +64,15 @@ pub fn App.resume(saved: Saved) -> App? {
   var plays = List<Play>()
   for index, night in nights.all { plays.push(try Play.resume(night, saved.plays[index])) }
   App { plays, index: saved.index, rng: saved.rng }
+}
+
+// Coming back changes nothing but what's meant to be forgotten.
+pub proof fn comes_back(left: App) {
+  claim if App.resume(left.saved()) is some(back) {
+    back.index == left.index
+      and back.rng == left.rng
+      and every night, played in back.plays { played == left.plays[night].afresh() }
+  }
 }
 
 pub fn App.night(self) -> read Night { nights.all[@index] }
@@ -108,6 +126,13 @@ pub fn App.obey(edit self, command: Command) {
         and not has_same_tiles(was.board, now.board)
       else => now == was
     }
+  }
+
+  // Enter walks on only from a street that's asleep.
+  claim if command is :carry_on {
+    was = old self
+    @index
+      == if was.current().board.is_asleep() { was.next_lit() else was.index } else { was.index }
   }
 
   // No lamp goes backward.

@@ -108,6 +108,13 @@ pub fn Play.resume(night: Night, saved: Saved) -> Play? {
   }
 }
 
+// This night without the last move's notice, or the clash that was stepped to.
+pub spec fn Play.afresh(self) -> Play { Play { ..self, notice: none, chosen: none } }
+
+pub proof fn comes_back(night: Night, left: Play) {
+  claim if Play.resume(night, left.saved()) is some(back) { back == left.afresh() }
+}
+
 pub fn Play.make(edit self, move: Move) {
   claim is_fair(old self, move, self)
 
