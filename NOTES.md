@@ -74,3 +74,9 @@ None.
   names the file and the reason, and suggests `--no-save`.
 - If a save fails during play, the bottom row says so until one works. The game tries again at each
   change, and on leaving. If that last try fails, it says so on standard error, and q exits with 1.
+- If that last try fails after Ctrl-C or a signal, the exit code is still the interruption's.
+- A save that's deleted during play is written again. If another file or another game's save takes
+  its place, that is left alone, and saving fails.
+- A save that can be read but not written opens, and saving then fails. A link that leads nowhere
+  counts as a save that can't be created.
+- With no HOME, the game won't start unless it's given `--save`, `--no-save` or `--seed`.

@@ -3,7 +3,7 @@
 A silent musical tile puzzle for the terminal. Ada starts a looping lullaby, and each neighbor joins
 a few beats later, sometimes at a higher pitch. Lay the tiles in the melody and slide the neighbors'
 markers until every tile is used and no beat holds a clash, and the street falls asleep. There are
-ten nights, with new trays each time you play.
+ten nights, with new trays in each new game.
 
 ```
     beat       1    2    3    4    5    6
@@ -23,7 +23,7 @@ It needs a UTF-8 terminal of at least 80×24, and can be played without color.
 
     stet build
     tmp/main
-    tmp/main --night 4 --seed 7    # start on night 4, with the same trays each time
+    tmp/main --night 4 --seed 7    # start on night 4, with the same trays each time and no save
 
 | Key | What it does |
 |-|-|
@@ -34,11 +34,29 @@ It needs a UTF-8 terminal of at least 80×24, and can be played without color.
 | Tab | Traces the next clash to its two tiles |
 | u, h, c | Undoes, gives a hint, clears the melody |
 | n, p, t | Next night, previous night, another tray for tonight |
-| Enter | Walks on, once the street is asleep |
+| Enter | Walks on to the next • lamp, once the street is asleep |
 | ?, q | Shows the rules, quits |
 
 A hint keeps the tiles that you've laid if it can, even if a marker has to slide for that. It looks
 for one slide, and never for two, so it may take back a tile that two slides would have saved.
+
+Each night's lamp, at the top of the screen, shows your best result there: `•` if its street has
+never slept, `z` if it has but only on trays that a hint helped, and `★` if it has with no hint.
+Undoing a hint doesn't take the help back, so press t for another tray to try for the star.
+
+## Your save
+The game saves itself to `.a-round-down-the-street` in your home folder, and you come back to the
+night that you left. **To start over, quit the game and delete that file.**
+
+| Option | What it does |
+|-|-|
+| `--save FILE` | Keeps the game in FILE instead. If that doesn't exist, a new game begins |
+| `--no-save` | Reads and writes nothing |
+| `--seed N` | Chooses a new game's trays, and is ignored when a save is resumed. Without `--save`, nothing is read or written |
+| `--night N` | Starts on that night |
+
+The game won't start on a save that's damaged, can't be read or created, or is open in another game.
+It says why, and leaves the file as it is. If saving fails during play, the bottom row says so.
 
 ## What's proved
 - Every house's notes are exactly the melody, moved by its own delay and pitch.
@@ -69,8 +87,20 @@ for one slide, and never for two, so it may take back a tile that two slides wou
 - The reason that a hint gives for moving a marker is true.
 - Taking a hint makes the move that it says, and no other. If two markers change places, the hint
   has both houses and both beats. Putting a hint into words is only tested.
+- A tray is helped from a hint's first move on it, whatever you undo or clear. A new tray starts
+  unhelped, and one that undo brings back is as helped as when you left it.
+- No move, new tray or change of night makes a lamp go backward. A lamp changes only when its street
+  is asleep, and becomes a star exactly if that tray wasn't helped.
+- Walking on does nothing on a street that's awake. Otherwise it goes to the next night whose lamp
+  is `•`, if there is one.
+- Whatever a save holds, each board that's taken from it, even under undo, has a working arrangement
+  and its own night's street. That is checked at every start, and it's proved that no board can skip
+  the check.
+- A saved game that's accepted is the one that you left: the same night and dealer, and each night's
+  board, cursor, picked house, help, lamp and undo history. Each night reads back from its bytes as
+  it was written. That the rest of the bytes do, and that a game is accepted, is only tested.
 
-The proofs stop at the game's state, so they cover neither keys nor drawing. The rules for laying,
+The proofs stop at the game's state, so they don't cover keys, drawing or the disk. The rules for laying,
 sliding and taking a hint say what that move does. That the right command makes it is only tested.
 They take the charts as given, and don't say that a call finishes or never panics. Indexes and
 preconditions are checked at run time where they aren't proved.
@@ -89,5 +119,12 @@ preconditions are checked at run time where they aren't proved.
   markers as they stood when it took the first.
 - That a hint's words on the screen give its reason, and name each marker or tile that it moved.
 - That the game takes no keys in a window that's too small, and that any key closes the help.
+- That the screen shows the lamps, and the words for sleep.
+- That the same keys give the same boards and lamps after coming back, and t the same trays.
+- All that's done with the file: which one is used, when it's saved, what's refused, and that one
+  which can't be opened is left alone. Tests run several games at once, and try signals, kills, a
+  full or failing disk and power cuts.
+- That after 5,000 changes, starting takes under a second and laying a tile under a tenth of one.
+  Here they take about 0.02 s and 0.003 s.
 
 A hint's speed is only measured by hand. On 48,000 boards of night 10, the slowest took 0.13 s.
