@@ -1,7 +1,10 @@
 # Notes
 
 ## Open questions
-None.
+- What should b do after t? The draft ticket doesn't say, and bringing the old tiles back would
+  break rule 6. For now a draft belongs to the tray that it was kept on, and on any other b says
+  that there's none. That goes even for a tray with the tiles for it, where a draft made with hints
+  could otherwise win a star.
 
 ## Rules that must always hold
 1. Every house sings exactly my melody, moved by its own delay and pitch.
@@ -21,6 +24,8 @@ None.
 11. A lamp never goes backward, and a helped tray never earns a star.
 12. No save, however damaged, gives me a tray without a working arrangement, and the game never
     overwrites a file that it couldn't open.
+13. k never changes the board, and one u undoes whatever b changed.
+14. A draft on one night never changes another night.
 
 ## Other rules
 - The puzzle sets each neighbor's pitch. No two houses start on one beat, but neighbors may join in
@@ -50,7 +55,18 @@ None.
 - A hint that moves a marker says "No melody worked with those markers" if that's so, and otherwise
   "Your tiles can all stay if one marker slides". One that puts the street to sleep shows only the
   words for sleep.
-- Undo covers every change to a night's board, including a hint and a new tray.
+- Undo covers every change to a night's board, including a hint, a new tray and going back to a
+  draft.
+- Each night has one draft. k keeps the melody and the markers as that, in place of any earlier one,
+  gives u nothing to undo, and says "Draft kept. b brings it back."
+- b puts the draft back, clashes and all, picks Ada, puts the cursor on beat 1 and says "Back to your
+  draft." If the board already matches, it says the same, but moves nothing and gives u nothing to
+  undo. With no draft, it moves nothing, and says "There's no draft to go back to. k keeps one."
+- A draft outlasts b, clearing, hints and undo. t sets it aside with its tray, and undoing t brings
+  both back, unless k has replaced the draft since. Undoing the t that dealt the draft's own tray
+  leaves no draft to go back to, since nothing brings that tray back.
+- Neither k nor b counts as a hint. Their words last until the next move, and a street that's asleep
+  shows only the words for sleep. The clash picked by Tab stays picked, unless b changes the board.
 - Every night is open from the start, and is kept while another is visited. A street that's asleep
   wakes again if a move spoils it.
 - Any key closes the help, even q, and makes no move. Ctrl-H counts as Backspace.
@@ -64,8 +80,9 @@ None.
 - On a street that's asleep, Enter goes to the next night whose lamp is •, round from 10 to 1. If
   there's none, the screen says that it was the last lamp.
 - A save has the night that I left, the trays still to be dealt, and each night's tiles, melody,
-  markers, cursor, picked house, lamp and whole undo history. The singing, an open help page, a
-  hint's words and the clash picked by Tab are forgotten.
+  markers, cursor, picked house, lamp, draft and whole undo history. The singing, an open help page,
+  the last move's words and the clash picked by Tab are forgotten. A save from before there were
+  drafts opens with none.
 - Leaving by q, Ctrl-C, SIGTERM or closing the terminal loses nothing. Being killed outright loses
   at most the last second, and leaves a save that opens.
 - After 5,000 changes, laying a tile takes under a tenth of a second, and starting under a second.
