@@ -24,6 +24,7 @@ fn command_for(key: Key) -> Command? {
     :char('c') => :move(:clear)
     :char('u') => :move(:undo)
     :char('h') => :move(:hint)
+    :char('k') => :move(:keep_draft)
     :char('t') => :new_tray
     :char('n') => :next_night
     :char('p') => :previous_night

@@ -92,6 +92,7 @@ fn notice_text(notice: Notice) -> Text {
       "With those markers the tiles couldn't all stay, so the {tile} is taken off beat {place + 1}."
     :hinted(:lay(place, tile)) =>
       "The {tile} can go on beat {place + 1}. The rest can be finished from here."
+    :draft_kept => "Draft kept. b brings it back."
   }
 }
 

@@ -20,14 +20,30 @@ pub type Move =
   | undo
   | hint
   | trace_next
+  | keep_draft
 
 // What the last move has to tell the player.
-pub type Notice = no_such_tile(Tile) | hinted(Hint)
+pub type Notice = no_such_tile(Tile) | hinted(Hint) | draft_kept
 
 type Snapshot { board: Board, house: Size, cursor: Size, is_helped: Bool }
   claim @house < @board.round.houses() and @cursor < @board.round.beats()
 
 pub Snapshot is Bytes
+
+// A board to go back to. It belongs to the tray that it was kept on.
+type Draft {
+  board: Board,
+  // While another tray is in play, the step of the past at which this one was left.
+  left_at: Size? = none,
+}
+
+pub Draft is Bytes
+
+// Whether the draft has the answer, and so the tiles, of the tray that it belongs to.
+fn Draft.is_of_its_tray(self, past: [Frozen<Snapshot>], now: Board) -> Bool {
+  at = @left_at else return @board.answer == now.answer
+  at < past.size and @board.answer == past[at].board.answer
+}
 
 pub type Play {
   pub readonly board: Board,
@@ -41,13 +57,21 @@ pub type Play {
   pub readonly lamp: Lamp = :lit,
   // The place that was last worked on. After a tile is laid, that's the one behind the cursor.
   touched: Size = 0,
-  // The clash that the player has stepped to. Any other move lets go of it.
+  // The clash that the player has stepped to. Any move that works on the board lets go of it.
   chosen: Clash? = none,
   // How things stood before each change to the board. The app is copied for every key, so these are
   // shared.
   past: List<Frozen<Snapshot>> = [],
+  draft: Draft? = none,
 }
   claim @house < @board.round.houses() and @cursor < @board.round.beats()
+  claim if @draft is some(kept) { kept.is_of_its_tray(@past, @board) }
+
+// Returns the draft, unless it's of another tray than the one in play.
+fn Play.drafted(self) -> read Board? {
+  kept = try @draft
+  if kept.left_at is none { kept.board } else { none }
+}
 
 // The boards that undo goes back through, oldest first, and then the one in play.
 pub spec fn Play.history(self) -> [Board] { @past.map(earlier => earlier.board) + [@board] }
@@ -72,17 +96,24 @@ pub fn Play.new(take dealt: Board) -> Play {
 }
 
 // All of a night that outlasts the sitting.
-pub type Saved { past: List<Frozen<Snapshot>>, now: Snapshot, touched: Size, lamp: Lamp }
+pub type Saved {
+  past: List<Frozen<Snapshot>>,
+  now: Snapshot,
+  touched: Size,
+  lamp: Lamp,
+  draft: Draft? = none,
+}
 
 pub Saved is Bytes
 
 claim every saved: Saved { bytes.try_decode<Saved>(bytes.encode(saved)) == saved }
 
 pub fn Play.saved(self) -> Saved {
-  Saved { past: @past, now: @snapshot(), touched: @touched, lamp: @lamp }
+  Saved { past: @past, now: @snapshot(), touched: @touched, lamp: @lamp, draft: @draft }
 }
 
-// Returns none if any board isn't this night's, or the lamp has missed that the street is asleep.
+// Returns none if any board isn't this night's, the draft isn't of its tray, or the lamp has missed
+// that the street is asleep.
 pub fn Play.resume(night: Night, saved: Saved) -> Play? {
   claim if result is some(resumed) {
     resumed.saved() == saved and resumed.notice is none and resumed.chosen is none
@@ -95,6 +126,7 @@ pub fn Play.resume(night: Night, saved: Saved) -> Play? {
   now = saved.now
   if not dealer.belongs_to(night, now.board) { return none }
   if not saved.past.all(earlier => dealer.belongs_to(night, earlier.board)) { return none }
+  if saved.draft is some(kept) and not kept.is_of_its_tray(saved.past, now.board) { return none }
   if now.board.is_asleep() and saved.lamp != saved.lamp.after_sleep(now.is_helped) { return none }
 
   Play {
@@ -105,6 +137,7 @@ pub fn Play.resume(night: Night, saved: Saved) -> Play? {
     lamp: saved.lamp,
     touched: saved.touched,
     past: saved.past,
+    draft: saved.draft,
   }
 }
 
@@ -142,19 +175,21 @@ pub fn Play.make(edit self, move: Move) {
 
   before = @snapshot()
   @notice = none
-  if move is not :trace_next { @chosen = none }
+  if move is not :trace_next | :keep_draft { @chosen = none }
   @apply(move)
   if move is not :undo and @board != before.board { @past.push(Frozen.of(before)) }
   if @board.is_asleep() { @lamp = @lamp.after_sleep(@is_helped) }
 }
 
-// Starts again on another tray. That can be undone too.
+// Starts again on another tray, and sets the draft aside with the old one. That can be undone too.
 pub fn Play.swap_tray(edit self, take dealt: Board) {
   claim @history() == (old self).history() + [old dealt]
   claim @helps() == (old self).helps() + [false] and @lamp == old @lamp
 
-  @past.push(Frozen.of(@snapshot()))
-  self = Play { board: dealt, lamp: @lamp, past: @past }
+  left = @snapshot()
+  if edit @draft is some(kept) and kept.left_at is none { kept.left_at = @past.size }
+  @past.push(Frozen.of(left))
+  self = Play { board: dealt, lamp: @lamp, past: @past, draft: @draft }
 }
 
 fn Play.snapshot(self) -> Snapshot {
@@ -184,6 +219,7 @@ fn Play.apply(edit self, move: Move) {
     :undo => @undo()
     :hint => @take_hint()
     :trace_next => @trace_next()
+    :keep_draft => (@draft, @notice) = (Draft { board: @board }, :draft_kept)
   }
 }
 
@@ -232,9 +268,21 @@ fn Play.clear(edit self) {
 fn Play.undo(edit self) {
   earlier = @past.pop() else return
 
-  // A hint can't be unseen, so this changes only with the tray. A new tray has other tiles, and so
-  // another answer.
-  if earlier.board.answer != @board.answer { @is_helped = earlier.is_helped }
+  // A new tray has other tiles, and so another answer.
+  is_other_tray = earlier.board.answer != @board.answer
+
+  // A hint can't be unseen, so this changes only with the tray.
+  if is_other_tray { @is_helped = earlier.is_helped }
+
+  // The draft comes back with its tray. A tray whose deal is undone is gone for good.
+  if edit @draft is some(kept) {
+    if kept.left_at == @past.size {
+      kept.left_at = none
+    } else if kept.left_at is none and is_other_tray {
+      @draft = none
+    }
+  }
+
   (@board, @house, @cursor, @touched) =
     (earlier.board, earlier.house, earlier.cursor, earlier.cursor)
 }

@@ -57,6 +57,20 @@ test "I come back to the night that I left, with its board, lamps and undo" with
   })
 }
 
+// The last program without drafts wrote this, given the keys of `play_into_night_2`.
+const before_drafts: [u8] = embed "before_drafts.save"
+
+test "a save from before there were drafts still opens, and can be saved with one" with scenarios {
+  on_a_machine(() => {
+    write_file("S", before_drafts)
+    game = start("--save S")
+    press(game, "", ["Night 2:", "★ • • • • • • • • •", "> Bo · · 3 5 7 ( · )"])
+    press(game, "k", ["Draft kept."])
+    quit_after(game, "")
+    press(start("--save S"), "u", ["> Bo · 3 5 7 ( · ) ·"])
+  })
+}
+
 test "a tray is still helped after quitting" with scenarios {
   on_a_machine(() => {
     quit_after(start("--seed 7 --save S"), "hu")

@@ -287,6 +287,7 @@ const every_key: List<Text> = [
   "c",
   "u",
   "h",
+  "k",
   "t",
   "n",
   "p",
@@ -512,4 +513,12 @@ test "it's the last lamp once every street has slept, though some are awake agai
   for _ in 1..10 { _ = screen_after(edit state, winning_keys(state) + "cn") }
   screen = screen_after(edit state, winning_keys(state) + "\r")
   expect screen.contains("That was the last lamp in town.") and screen.contains("Night 10:")
+}
+
+test "k says that the draft is kept, until the next move, and gives u nothing to undo" {
+  var state = App.new(7, 0)
+  expect truthful_screen_after(edit state, "26k").contains("Draft kept. b brings it back.")
+  expect state.current().cursor == 2
+  expect not screen_after(edit state, "u").contains("Draft kept")
+  expect spelled(state.current().board.round) == "2..."
 }
