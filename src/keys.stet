@@ -25,6 +25,7 @@ fn command_for(key: Key) -> Command? {
     :char('u') => :move(:undo)
     :char('h') => :move(:hint)
     :char('k') => :move(:keep_draft)
+    :char('b') => :move(:back_to_draft)
     :char('t') => :new_tray
     :char('n') => :next_night
     :char('p') => :previous_night

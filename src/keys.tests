@@ -11,6 +11,7 @@ test command_for {
   :char('u') => :move(:undo)
   :char('h') => :move(:hint)
   :char('k') => :move(:keep_draft)
+  :char('b') => :move(:back_to_draft)
   :char('t') => :new_tray
   :char('n') => :next_night
   :char('p') => :previous_night
@@ -27,7 +28,7 @@ test "each number lays its own tile" {
 test "no other key is a command" {
   for code in 0..256 {
     typed = Char(u8(code))
-    expect (command_for(:char(typed)) is not none) == "1234567 cuhktnp?".char_list().has(typed)
+    expect (command_for(:char(typed)) is not none) == "1234567 cuhkbtnp?".char_list().has(typed)
   }
 
   others: List<Key> = [:escape, :home, :end, :page_up, :page_down, :insert, :function(1)]

@@ -93,6 +93,8 @@ fn notice_text(notice: Notice) -> Text {
     :hinted(:lay(place, tile)) =>
       "The {tile} can go on beat {place + 1}. The rest can be finished from here."
     :draft_kept => "Draft kept. b brings it back."
+    :back_at_draft => "Back to your draft."
+    :no_draft => "There's no draft to go back to. k keeps one."
   }
 }
 

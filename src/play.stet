@@ -21,9 +21,10 @@ pub type Move =
   | hint
   | trace_next
   | keep_draft
+  | back_to_draft
 
 // What the last move has to tell the player.
-pub type Notice = no_such_tile(Tile) | hinted(Hint) | draft_kept
+pub type Notice = no_such_tile(Tile) | hinted(Hint) | draft_kept | back_at_draft | no_draft
 
 type Snapshot { board: Board, house: Size, cursor: Size, is_helped: Bool }
   claim @house < @board.round.houses() and @cursor < @board.round.beats()
@@ -57,7 +58,8 @@ pub type Play {
   pub readonly lamp: Lamp = :lit,
   // The place that was last worked on. After a tile is laid, that's the one behind the cursor.
   touched: Size = 0,
-  // The clash that the player has stepped to. Any move that works on the board lets go of it.
+  // The clash that the player has stepped to. Any other move lets go of it, except for keeping a
+  // draft, and going back to one when that moves nothing.
   chosen: Clash? = none,
   // How things stood before each change to the board. The app is copied for every key, so these are
   // shared.
@@ -175,7 +177,7 @@ pub fn Play.make(edit self, move: Move) {
 
   before = @snapshot()
   @notice = none
-  if move is not :trace_next | :keep_draft { @chosen = none }
+  if move is not :trace_next | :keep_draft | :back_to_draft { @chosen = none }
   @apply(move)
   if move is not :undo and @board != before.board { @past.push(Frozen.of(before)) }
   if @board.is_asleep() { @lamp = @lamp.after_sleep(@is_helped) }
@@ -220,6 +222,7 @@ fn Play.apply(edit self, move: Move) {
     :hint => @take_hint()
     :trace_next => @trace_next()
     :keep_draft => (@draft, @notice) = (Draft { board: @board }, :draft_kept)
+    :back_to_draft => @back_to_draft()
   }
 }
 
@@ -285,6 +288,19 @@ fn Play.undo(edit self) {
 
   (@board, @house, @cursor, @touched) =
     (earlier.board, earlier.house, earlier.cursor, earlier.cursor)
+}
+
+fn Play.back_to_draft(edit self) {
+  kept = @drafted() else {
+    @notice = :no_draft
+    return
+  }
+
+  if kept != @board {
+    (@board, @house, @cursor, @touched, @chosen) = (kept, 0, 0, 0, none)
+  }
+
+  @notice = :back_at_draft
 }
 
 // Makes the hint's move for the player, and puts the cursor where it happened.

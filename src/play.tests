@@ -146,6 +146,24 @@ test "no other move drops the draft or changes it" (moves: List<Move>) {
   expect played.drafted() == after(two_clashes).board
 }
 
+test "b moves nothing, not even the clash that's traced, if there's no draft or it matches" (
+  moves: List<Move>,
+) {
+  keeping: List<Move> = each([], [:keep_draft])
+  before = after(two_clashes + moves.filter(move => move is not :keep_draft) + keeping)
+  var played = copy before
+  played.make(:back_to_draft)
+  expect Play { ..played, notice: before.notice } == before
+}
+
+test "a clash that Tab picked stays picked through k and b, unless b changes the board" {
+  drafted = two_clashes + [Move.keep_draft, Move.clear, Move.back_to_draft]
+  expect after(drafted + [:trace_next]).traced() != after(drafted).traced()
+  expect after(drafted + [:trace_next, :keep_draft, :back_to_draft]).traced()
+    == after(drafted + [:trace_next]).traced()
+  expect after(drafted + [:lay(3), :trace_next, :back_to_draft]).chosen is none
+}
+
 test "a draft waits with its own tray, even if that very tray is dealt again" {
   var played = Play.new(cottages("1212"))
   for move in [Move.lay(1), Move.keep_draft] { played.make(move) }

@@ -71,6 +71,26 @@ test "a save from before there were drafts still opens, and can be saved with on
   })
 }
 
+test "a draft is still there after quitting, or after a kill a second after k" with scenarios {
+  on_a_machine(() => {
+    first = start("--seed 7 --save S")
+    press(first, "26", ["Ada 2 6 [ · ]"])
+    scenarios.wait(1s)
+    press(first, "k", ["Draft kept."])
+    scenarios.wait(1s)
+    if each(false, true) { first.signal(:kill) } else { quit_after(first, "") }
+
+    second = start("--save S")
+    expect not screen_of(second).contains("Draft kept.")
+    press(second, "cb", ["Ada [ 2 ] 6 · ·", "Back to your draft."])
+    quit_after(second, "t")
+
+    third = start("--save S")
+    press(third, "b", ["tray 1 2 6 6 ", "There's no draft to go back to."])
+    press(third, "ucb", ["Ada [ 2 ] 6 · ·", "Back to your draft."])
+  })
+}
+
 test "a tray is still helped after quitting" with scenarios {
   on_a_machine(() => {
     quit_after(start("--seed 7 --save S"), "hu")
