@@ -33,12 +33,16 @@ It needs a UTF-8 terminal of at least 80×24, and can be played without color.
 | ← → | Moves along the melody, or slides a neighbor's marker |
 | Tab | Traces the next clash to its two tiles |
 | u, h, c | Undoes, gives a hint, clears the melody |
+| k, b | Keeps the melody and the markers as a draft, goes back to it |
 | n, p, t | Next night, previous night, another tray for tonight |
 | Enter | Walks on to the next • lamp, once the street is asleep |
 | ?, q | Shows the rules, quits |
 
 A hint keeps the tiles that you've laid if it can, even if a marker has to slide for that. It looks
 for one slide, and never for two, so it may take back a tile that two slides would have saved.
+
+Each night has one draft, which is saved with the game. Going back to it isn't a hint, and one u
+undoes it. A draft belongs to its tray, so after t there's none to go back to until you undo that.
 
 Each night's lamp, at the top of the screen, shows your best result there: `•` if its street has
 never slept, `z` if it has but only on trays that a hint helped, and `★` if it has with no hint.

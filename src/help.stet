@@ -29,6 +29,7 @@ const key_guide: List<(Text, Text)> = [
   ("← →", "move along Ada's melody, or slide a neighbor's ▼"),
   ("Tab", "trace the next clash to its two tiles"),
   ("u  h  c", "undo, take a hint, clear the melody"),
+  ("k  b", "keep a draft of the melody and markers, go back to it"),
   ("n  p  t", "next night, previous night, another tray for tonight"),
   ("Enter", "walk on, once the street is asleep"),
   ("q", "quit"),
@@ -44,8 +45,8 @@ pub fn draw(edit page: Frame) {
   }
 
   for index, (key, meaning) in key_guide {
-    page.put(4, 13 + index, key, theme.lamp)
-    page.put(16, 13 + index, meaning, theme.plain)
+    page.put(4, 12 + index, key, theme.lamp)
+    page.put(16, 12 + index, meaning, theme.plain)
   }
 
   page.put(2, page.rows - 1, "Any key goes back to the street.", theme.faint)

@@ -453,6 +453,12 @@ test "the help explains the lamps, and all of it fits the screen" {
   expect lines[22] == "q quit" and lines[23] == "Any key goes back to the street."
 }
 
+test "the help lists k and b" {
+  var state = copy last_night
+  expect screen_after(edit state, "?")
+    .contains("\n    k  b        keep a draft of the melody and markers, go back to it\n")
+}
+
 test "once all have joined, the houses in the picture sing and wince as the rows say" {
   var state = after("n".repeat(each(0..10))), rng = random.new(1)
   _ = screen_after(edit state, shuffled_melody_keys(state, edit rng))
