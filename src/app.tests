@@ -78,6 +78,72 @@ test "quitting and coming back, even after every command, changes no board and n
   }
 }
 
+// A board, and which of the night's deals it's from.
+data Dealt { deal: Int, board: board.Board }
+
+// A slow model of one night: every board that undo can reach, and the one draft.
+data NightModel { steps: List<Dealt>, draft: Dealt? = none, deals: Int = 0 }
+
+// Takes the board that the game has after this command, and checks it if that was k, b or u.
+fn NightModel.follow(edit self, command: Command, played: Play) {
+  now = copy @steps[@steps.size - 1]
+  match command {
+    :move(:keep_draft) => @draft = now
+    :move(:back_to_draft) => if @draft is some(kept) and kept.deal == now.deal {
+      expect played.notice == :back_at_draft
+      @steps.push(kept)
+    } else {
+      expect played.notice == :no_draft
+    }
+    :move(:undo) => @steps.truncate(max(@steps.size - 1, 1))
+    :move(_) => @steps.push(Dealt { deal: now.deal, board: played.board })
+    :new_tray => {
+      @deals += 1
+      @steps.push(Dealt { deal: @deals, board: played.board })
+    }
+    else => {}
+  }
+
+  @steps.dedup()
+  expect @steps.last()?.board == played.board
+}
+
+test "drafts follow a plain model through hints, undo, new trays, other nights and quitting" (
+  seed: u32,
+) {
+  set_time_limit(120s)
+  moves: List<Move> = [:keep_draft, :back_to_draft, :back_to_draft, :undo, :undo, :hint, :clear]
+  commands = moves.map(move => Command.move(move))
+    + [Command.new_tray, Command.move(:down), Command.move(:sideways(:later))]
+  var state = copy fresh, rng = random.new(seed)
+  var models =
+    fresh.plays.map(first => NightModel { steps: [Dealt { deal: 0, board: first.board }] })
+  for _ in 0..60 {
+    if rng.below(10) == 0 { state = reopened(state) }
+    if rng.below(10) == 0 {
+      state.obey(if state.index == 0 { :next_night } else { :previous_night })
+    }
+
+    command = commands[rng.below(commands.size)]
+    state.obey(command)
+    models[state.index].follow(command, state.current())
+  }
+}
+
+test "a melody that hints found wins no star through a draft, even if its tray is dealt again" {
+  var state = copy fresh
+  for _ in 0..4 { state.obey(:move(:hint)) }
+  helped = copy state.current().board
+  expect helped.is_asleep()
+  state.obey(:move(:keep_draft))
+  loop {
+    state.obey(:new_tray)
+    state.obey(:move(:back_to_draft))
+    expect not state.current().board.is_asleep() and state.current().lamp is :out
+    if state.current().board.answer == helped.answer { break }
+  }
+}
+
 test "coming back forgets the singing, the help, a hint's words and the clash picked by Tab" {
   var state = App.new(7, 4)
   for tile in [2, 3, 1, 3, 4, 6, 7] { state.obey(:move(:lay(Tile(tile)))) }

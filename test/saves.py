@@ -166,15 +166,19 @@ def five_thousand_changes_are_quick_and_all_kept():
     assert game.quit() == 0
 
     # Other scripts run beside this one, so it goes by the middle time of five.
-    starts, lays = [], []
+    starts, lays, drafts = [], [], []
     for _ in range(5):
         opened = []
         starts.append(seconds_for(lambda: opened.append(Game("--save", "long"))))
         lays.append(seconds_for(lambda: opened[0].press("3", "Ada 3 [")))
+        drafts.append(seconds_for(lambda: opened[0].press("k", "Draft kept.")))
+        opened[0].press("u", "Ada [ · ]")
+        drafts.append(seconds_for(lambda: opened[0].press("b", "Ada [ 3 ]")))
         opened[0].press("u", "Ada [ · ]")
         assert opened[0].quit() == 0
     print(f"starting took at most {max(starts):.3f} s, and laying a tile {max(lays):.3f} s")
-    assert sorted(starts)[2] < 1 and sorted(lays)[2] < 0.1
+    print(f"k or b took at most {max(drafts):.3f} s")
+    assert sorted(starts)[2] < 1 and sorted(lays)[2] < 0.1 and sorted(drafts)[7] < 0.1
 
     game = Game("--save", "long")
     for _ in range(9):
