@@ -175,6 +175,25 @@ pub fn Play.make(edit self, move: Move) {
     @lamp == old @lamp
   }
 
+  // Keeping a draft moves nothing, and nor does going back to one that's missing or already
+  // matches. Going back otherwise puts the whole board back, with Ada picked and the cursor on
+  // beat 1.
+  claim if move is :keep_draft | :back_to_draft {
+    was = old self
+    if move is :back_to_draft and was.drafted() is some(kept) and kept != was.board {
+      @board == kept and @house == 0 and @cursor == 0 and @is_helped == was.is_helped
+    } else {
+      @snapshot() == was.snapshot() and @past == was.past and @traced() == was.traced()
+    }
+  }
+
+  // The draft is the last board that was kept, for as long as its tray is in play.
+  claim if move is :keep_draft {
+    @drafted() == old @board
+  } else if @board.answer == old @board.answer and (old self).drafted() is not none {
+    @drafted() == (old self).drafted()
+  }
+
   before = @snapshot()
   @notice = none
   if move is not :trace_next | :keep_draft | :back_to_draft { @chosen = none }
@@ -187,11 +206,34 @@ pub fn Play.make(edit self, move: Move) {
 pub fn Play.swap_tray(edit self, take dealt: Board) {
   claim @history() == (old self).history() + [old dealt]
   claim @helps() == (old self).helps() + [false] and @lamp == old @lamp
+  claim @drafted() is none
 
   left = @snapshot()
   if edit @draft is some(kept) and kept.left_at is none { kept.left_at = @past.size }
   @past.push(Frozen.of(left))
   self = Play { board: dealt, lamp: @lamp, past: @past, draft: @draft }
+}
+
+// One undo takes back all that going back to a draft moved, and leaves the draft.
+pub fn undoes_going_back(before: Play) -> Bool {
+  claim result
+
+  var played = copy before
+  played.make(:back_to_draft)
+  if played.snapshot() != before.snapshot() { played.make(:undo) }
+  played.snapshot() == before.snapshot()
+    and played.past == before.past
+    and played.draft == before.draft
+}
+
+// Undoing a new tray brings the old one's draft back with it.
+pub fn undo_returns_the_draft(before: Play, dealt: Board) -> Bool {
+  claim if dealt.answer != before.board.answer { result }
+
+  var played = copy before
+  played.swap_tray(dealt)
+  played.make(:undo)
+  played.drafted() == before.drafted()
 }
 
 fn Play.snapshot(self) -> Snapshot {
