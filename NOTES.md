@@ -59,9 +59,9 @@
   draft.
 - Each night has one draft. k keeps the melody and the markers as that, in place of any earlier one,
   gives u nothing to undo, and says "Draft kept. b brings it back."
-- b puts the draft back, clashes and all, picks Ada, puts the cursor on beat 1 and says "Back to your
-  draft." If the board already matches, it says the same, but moves nothing and gives u nothing to
-  undo. With no draft, it moves nothing, and says "There's no draft to go back to. k keeps one."
+- b puts the draft back, clashes and all, picks Ada, puts the cursor on beat 1 and says "Back to
+  your draft." If the board already matches, it says the same, but moves nothing and gives u nothing
+  to undo. With no draft, it moves nothing, and says "There's no draft to go back to. k keeps one."
 - A draft outlasts b, clearing, hints and undo. t sets it aside with its tray, and undoing t brings
   both back, unless k has replaced the draft since. Undoing the t that dealt the draft's own tray
   leaves no draft to go back to, since nothing brings that tray back.

@@ -69,9 +69,16 @@ It says why, and leaves the file as it is. If saving fails during play, the bott
 - A street counts as asleep exactly when every tile is used and no beat holds a clash.
 - Every tray has a working arrangement. That is checked on every deal, and it's proved that no board
   can skip the check.
-- No move loses a tile or makes one, be it laying, erasing, clearing, sliding or a hint. Undo goes
-  back exactly one change to the board. So a night's tiles change only when you ask for another
-  tray, or undo that. Nothing that you do changes a night other than the one that you're on.
+- No move loses a tile or makes one, be it laying, erasing, clearing, sliding, a hint or going back
+  to a draft. Undo goes back exactly one change to the board. So a night's tiles change only when
+  you ask for another tray, or undo that. Nothing that you do changes a night other than the one
+  that you're on, or its draft.
+- Keeping a draft moves nothing, and gives undo nothing to do. While its tray is in play, no other
+  move drops the draft or changes it. A new tray has no draft, and an undo straight after it brings
+  the old one back.
+- Going back puts the whole board as it was kept, picks Ada and puts the cursor on beat 1. One undo
+  restores the board, the picked house and the cursor. If there's no draft, or the board already
+  matches it, nothing moves and there's nothing to undo. Neither keeping nor going back is help.
 - Another tray never has the same tiles as the one that it replaces.
 - Laying a tile changes only its beat, or swaps that beat with one that held the same number.
 - A slide moves just that marker, to the nearest free beat in its direction. The cursor and the
@@ -101,8 +108,9 @@ It says why, and leaves the file as it is. If saving fails during play, the bott
   and its own night's street. That is checked at every start, and it's proved that no board can skip
   the check.
 - A saved game that's accepted is the one that you left: the same night and dealer, and each night's
-  board, cursor, picked house, help, lamp and undo history. Each night reads back from its bytes as
-  it was written. That the rest of the bytes do, and that a game is accepted, is only tested.
+  board, cursor, picked house, help, lamp, draft and undo history. Each night reads back from its
+  bytes as it was written. That the rest of the bytes do, and that a game is accepted, is only
+  tested.
 
 The proofs stop at the game's state, so they don't cover keys, drawing or the disk. The rules for laying,
 sliding and taking a hint say what that move does. That the right command makes it is only tested.
@@ -123,12 +131,15 @@ preconditions are checked at run time where they aren't proved.
   markers as they stood when it took the first.
 - That a hint's words on the screen give its reason, and name each marker or tile that it moved.
 - That the game takes no keys in a window that's too small, and that any key closes the help.
-- That the screen shows the lamps, and the words for sleep.
+- That the screen shows the lamps, the words for sleep, and the words for k and b.
+- That a draft stays out of reach during play on other trays, even one with the same tiles, and is
+  still there when undo comes back to its own. Tests compare that with a plain model.
+- That a save from before there were drafts still opens.
 - That the same keys give the same boards and lamps after coming back, and t the same trays.
 - All that's done with the file: which one is used, when it's saved, what's refused, and that one
   which can't be opened is left alone. Tests run several games at once, and try signals, kills, a
   full or failing disk and power cuts.
-- That after 5,000 changes, starting takes under a second and laying a tile under a tenth of one.
-  Here they take about 0.02 s and 0.003 s.
+- That after 5,000 changes, starting takes under a second, and laying a tile, k or b under a
+  tenth of one. Here they take about 0.02 s and 0.003 s.
 
 A hint's speed is only measured by hand. On 48,000 boards of night 10, the slowest took 0.13 s.
