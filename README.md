@@ -43,6 +43,7 @@ for one slide, and never for two, so it may take back a tile that two slides wou
 
 Each night has one draft, which is saved with the game. Going back to it isn't a hint, and one u
 undoes it. A draft belongs to its tray, so after t there's none to go back to until you undo that.
+Undoing a t discards the tray that it dealt for good, along with any draft kept on it.
 
 Each night's lamp, at the top of the screen, shows your best result there: `•` if its street has
 never slept, `z` if it has but only on trays that a hint helped, and `★` if it has with no hint.
@@ -63,59 +64,69 @@ The game won't start on a save that's damaged, can't be read or created, or is o
 It says why, and leaves the file as it is. If saving fails during play, the bottom row says so.
 
 ## What's proved
+The proofs stop at the game's state, so they don't cover keys, the screen and its words, or the disk.
+Where a rule says what a move does, it's only tested that the right command makes that move. The
+proofs take the charts as given, and don't say that the game never hangs or crashes.
+
+**The round**
 - Every house's notes are exactly the melody, moved by its own delay and pitch.
 - The game finds every pair of notes whose gap the chart calls sour, once each, and nothing else.
   Each clash names the two different tiles that cause it, even across the loop's end.
 - A street counts as asleep exactly when every tile is used and no beat holds a clash.
-- Every tray has a working arrangement. That is checked on every deal, and it's proved that no board
-  can skip the check.
-- No move loses a tile or makes one, be it laying, erasing, clearing, sliding, a hint or going back
-  to a draft. Undo goes back exactly one change to the board. So a night's tiles change only when
-  you ask for another tray, or undo that. Nothing that you do changes a night other than the one
-  that you're on, or its draft.
-- Keeping a draft moves nothing, and gives undo nothing to do. While its tray is in play, no other
-  move drops the draft or changes it. A new tray has no draft, and an undo straight after it brings
-  the old one back.
+- A tile counts as fitting exactly when it and its echoes are a sweet gap from every note they meet.
+
+**Trays.** The game checks these on every deal, and it's proved that no deal can skip the checks.
+- Every tray has a working arrangement.
+- On a night whose markers have to move, no melody works where they begin. On other nights, one does.
+- Another tray never has the same tiles as the one that it replaces. It may repeat an earlier one.
+
+**Moves**
+- No move loses a tile or makes one. A night's tiles change only when you ask for another tray, or
+  undo that.
+- Undo goes back exactly one change to the board.
+- Laying a tile changes only its beat, or swaps that beat with one that held the same number.
+- A slide moves just that marker, to the nearest free beat in its direction.
+- The cursor and the picked house stay on the board.
+
+**Drafts**
+- Keeping a draft moves nothing, and gives undo nothing to do.
 - Going back puts the whole board as it was kept, picks Ada and puts the cursor on beat 1. One undo
   restores the board, the picked house and the cursor. If there's no draft, or the board already
-  matches it, nothing moves and there's nothing to undo. Neither keeping nor going back is help.
-- Another tray never has the same tiles as the one that it replaces.
-- Laying a tile changes only its beat, or swaps that beat with one that held the same number.
-- A slide moves just that marker, to the nearest free beat in its direction. The cursor and the
-  picked house stay on the board.
-- A tile counts as fitting exactly when it and its echoes are a sweet gap from every note they meet.
-- Each tray is dealt for its own night's street. If the night asks for markers that have to move, no
-  melody works where they're dealt. On the other nights, one does.
-- The search behind the hints finds a working melody whenever the markers allow one, and no other
-  moves fewer of your tiles.
-- A hint is found exactly when the street is awake. If your tiles can all stay with the markers where
-  they stand, it lays a tile. That tile is in the tray, goes on an empty beat, and leaves a melody
-  that can be finished.
-- Otherwise, if moving one marker to a free beat would let all your tiles stay, it makes that slide.
-  Of several, it picks the house nearest the top, and then the earliest beat.
-- Failing both, it moves a marker if no melody works where they stand. Only if one does work does it
-  take a tile back, and that tile is one that a closest working melody moves.
+  matches it, nothing moves and there's nothing to undo.
+- As long as you stay on its tray, a draft changes only when you keep another.
+- A new tray starts with no draft, and undoing the deal at once brings the old tray's draft back.
+- Neither keeping nor going back counts as a hint.
+
+**Hints**
+- There's a hint exactly when the street is awake, and it's the first of these that applies.
+  1. If your tiles can all stay with the markers where they stand, it lays a tile from the tray on
+     an empty beat, and the melody can still be finished.
+  2. If moving one marker to a free beat lets them all stay, it makes that slide. Of several, it
+     picks the house nearest the top, and then the earliest beat.
+  3. If no melody works where the markers stand, it moves a marker.
+  4. It finds a working melody that moves the fewest of your tiles, and takes back one of those.
 - The reason that a hint gives for moving a marker is true.
-- Taking a hint makes the move that it says, and no other. If two markers change places, the hint
-  has both houses and both beats. Putting a hint into words is only tested.
+- A hint makes the move that it reports, and no other. If two markers change places, it reports both.
+
+**Nights and lamps**
+- Each tray is dealt for its own night's street.
+- What you do on one night never changes another night's board, draft or lamp.
 - A tray is helped from a hint's first move on it, whatever you undo or clear. A new tray starts
-  unhelped, and one that undo brings back is as helped as when you left it.
-- No move, new tray or change of night makes a lamp go backward. A lamp changes only when its street
-  is asleep, and becomes a star exactly if that tray wasn't helped.
+  unhelped, even if you've had hints on the same tiles before. One that undo brings back is as
+  helped as when you left it.
+- A lamp never goes backward. It changes only when its street is asleep, and becomes a star exactly
+  if that tray wasn't helped.
 - Walking on does nothing on a street that's awake. Otherwise it goes to the next night whose lamp
   is `•`, if there is one.
+
+**Coming back**
 - Whatever a save holds, each board that's taken from it, even under undo, has a working arrangement
   and its own night's street. That is checked at every start, and it's proved that no board can skip
   the check.
-- A saved game that's accepted is the one that you left: the same night and dealer, and each night's
-  board, cursor, picked house, help, lamp, draft and undo history. Each night reads back from its
-  bytes as it was written. That the rest of the bytes do, and that a game is accepted, is only
-  tested.
-
-The proofs stop at the game's state, so they don't cover keys, drawing or the disk. The rules for laying,
-sliding and taking a hint say what that move does. That the right command makes it is only tested.
-They take the charts as given, and don't say that a call finishes or never panics. Indexes and
-preconditions are checked at run time where they aren't proved.
+- A game that resumes is the one that was saved: the same night and trays to come, and each night's
+  board, cursor, picked house, record of help, lamp, draft and undo history.
+- Each night's part of a save reads back as it was written. That the whole save does, and that the
+  game accepts a good one, is only tested.
 
 ## What's only tested
 - Which command each key gives, and what that does beyond the rules above, such as which beat it
