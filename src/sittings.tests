@@ -1,10 +1,12 @@
 // These tests run the real main for one sitting after another, each on a terminal of its own, on
 // one simulated machine.
 import bytes
+import io
 import extra/tui
 import server/scenarios { HostProcess, becomes_true, main_host, read_file_bytes, write_file }
 import ./app { App }
 import ./main
+import ./meddling
 import ./save_file
 
 const down = "\x1b[B"
@@ -309,5 +311,68 @@ test "whatever fails during play, the save opens on a board that I had" with sce
 
     screen = screen_of(start("--save S"))
     expect ["Ada 2 [ · ]", "Ada 2 6 [ · ]", "Ada 2 6 2 [ · ]"].any(row => screen.contains(row))
+  })
+}
+
+// Types the keys, and gives the game a second to save them.
+fn play(game: HostProcess, keys: Str) {
+  game.type_text(keys)
+  scenarios.wait(1s)
+}
+
+fn warns(game: HostProcess) -> Bool { screen_of(game).ends_with(warning) }
+
+fn cp(from: Path, to: Path) {
+  main_host().run_function(() => meddling.copy_over(to, io.read(from)))
+}
+
+// Quits, and expects this line to be all that's printed once the screen has been left.
+fn quit_unsaved(game: HostProcess, path: Str, reason: Str) {
+  game.type_text("q")
+  expect game.wait_for_exit(1s) == 1
+  (_, printed) = game.terminal_output().cut_text("\x1b[?1049l")
+  expect printed?.trim() == "round: your progress couldn't be saved in {path}: {reason}."
+}
+
+test "another game's save that I copy over mine is left alone" with scenarios {
+  on_a_machine(() => {
+    quit_after(start("--seed 7 --save B"), "2627")
+    game = start("--seed 9 --save S")
+    cp("B", "S")
+    if each(false, true) { press(game, "2", [warning]) }
+    quit_unsaved(game, "S", "another save has taken its place")
+    expect read_file_bytes("S") == read_file_bytes("B")
+    press(start("--save S"), "", ["Ada [ 2 ] 6 2 7", "★ • •"])
+  })
+}
+
+test "an earlier copy of the same game is left alone, until I delete it" with scenarios {
+  on_a_machine(() => {
+    game = start("--seed 7 --save S")
+    play(game, "2")
+    cp("S", "B")
+    play(game, "6")
+    cp("B", "S")
+    play(game, "2")
+    expect warns(game) and read_file_bytes("S") == read_file_bytes("B")
+
+    main_host().run_function(() => io.remove("S"))
+    play(game, "7")
+    expect not warns(game)
+    quit_after(game, "")
+    press(start("--save S"), "", ["Ada [ 2 ] 6 2 7"])
+  })
+}
+
+test "a copy of what the game last saved is still its own" with scenarios {
+  on_a_machine(() => {
+    game = start("--seed 7 --save S")
+    play(game, "2")
+    cp("S", "B")
+    cp("B", "S")
+    play(game, "6")
+    expect not warns(game)
+    quit_after(game, "")
+    press(start("--save S"), "", ["Ada 2 6 [ · ] ·"])
   })
 }
