@@ -1,5 +1,6 @@
 import file_details
 import system { FakeDisk }
+import ./meddling
 
 with Fs, Disk, FileInfo, FileControl = FakeDisk.new()
 
@@ -127,4 +128,94 @@ test "a save that works after a failed one survives a power cut" {
   _ = take save
   Disk.restart(each(0..4))
   expect saved_text() == "b".repeat(9000)
+}
+
+// There are few, so that the game and the player often pick the same. Two have one size.
+table Sample | body: Str {
+  one        | "one"
+  two        | "two"
+  short      | "3"
+  long       | "a longer fourth"
+}
+
+type Means = cp | mv
+
+// Returns the bytes that it put there.
+fn put_save(body: Str, means: Means) -> List<u8> {
+  io.remove("B")
+  create("B", body)
+  whole = io.read("B")
+  match means {
+    :cp => meddling.copy_over("S", whole)
+    :mv => io.rename("B", "S")
+  }
+
+  whole
+}
+
+type FewCalls = Int where 0 <= it <= 40
+
+type Step =
+  | write(Sample)
+  // One call to the disk fails, after this many have worked.
+  | write_failing(Sample, FewCalls)
+  | put(Sample, Means)
+  | remove
+
+// Takes the steps, beside a plain account of whose file it is.
+fn check_ownership(steps: [Step]) {
+  var save = begun("one"), last_saved = Sample.one
+  var foreign: List<u8>? = none
+  for step in steps {
+    match step {
+      :write(sample) | :write_failing(sample, _) => {
+        if step is :write_failing(_, calls) { Fs.failing_calls = [calls] }
+        has_worked = {
+          save.write("S", sample.body)
+          true
+        } catch _ {
+          false
+        }
+
+        Fs.failing_calls = []
+        if foreign is some(whole) { expect not has_worked and io.read("S") == whole }
+        if has_worked {
+          expect saved_text() == sample.body
+          last_saved = sample
+        }
+      }
+      :put(sample, means) => {
+        // A file that's filled with what it already holds hasn't changed hands.
+        is_same = means is :cp and io.exists("S") and saved_text() == sample.body
+        whole = put_save(sample.body, means)
+        is_own = sample == last_saved or (is_same and foreign is none)
+        foreign = if is_own { none } else { whole }
+      }
+      :remove => {
+        io.remove("S")
+        foreign = none
+      }
+    }
+  }
+}
+
+test "the game never writes over a save that isn't its own" (steps: List<Step>) {
+  check_ownership(steps)
+}
+
+test "wherever a save fails, the game still knows what's put there afterward" {
+  check_ownership([
+    :write_failing(:two, each(0..=25)),
+    :put(each(Sample.all), each(Means.all)),
+    :write(:long),
+  ])
+}
+
+test "wherever two saves fail in a row, the game still knows its own" {
+  check_ownership([
+    :write_failing(:long, each(0..=25)),
+    :write_failing(:short, each(0..=25)),
+    each(Step.write(:two), Step.put(:long, :cp)),
+    :write(:two),
+  ])
 }
