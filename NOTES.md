@@ -26,6 +26,7 @@
     overwrites a file that it couldn't open.
 13. k never changes the board, and one u undoes whatever b changed.
 14. A draft on one night never changes another night.
+15. The game never writes over a save that isn't its own, and never refuses one that is.
 
 ## Other rules
 - The puzzle sets each neighbor's pitch. No two houses start on one beat, but neighbors may join in
@@ -92,8 +93,10 @@
 - If a save fails during play, the bottom row says so until one works. The game tries again at each
   change, and on leaving. If that last try fails, it says so on standard error, and q exits with 1.
 - If that last try fails after Ctrl-C or a signal, the exit code is still the interruption's.
-- A save that's deleted during play is written again. If another file or another game's save takes
-  its place, that is left alone, and saving fails.
+- A file is the game's own if it holds what the game last opened or succeeded in saving, however it
+  got there and however many saves have failed since. So is the file that a failed save left.
+- A save that's deleted during play is written again. Anything that's put in its place and isn't the
+  game's own, even an earlier copy of the same game, is left alone, and saving fails.
 - A save that can be read but not written opens, and saving then fails. A link that leads nowhere
   counts as a save that can't be created.
 - With no HOME, the game won't start unless it's given `--save`, `--no-save` or `--seed`.

@@ -63,6 +63,11 @@ night that you left. **To start over, quit the game and delete that file.**
 The game won't start on a save that's damaged, can't be read or created, or is open in another game.
 It says why, and leaves the file as it is. If saving fails during play, the bottom row says so.
 
+If you put another save in its place during play, even an earlier copy of the same game, the game
+leaves that alone and saving fails. Delete that file, or put back what the game last saved, and your
+next change is saved. The game can miss a copy that lands in the very moment of saving, and write
+over it, so it's safest to quit before you restore a backup.
+
 ## What's proved
 The proofs stop at the game's state, so they don't cover keys, the screen and its words, or the disk.
 Where a rule says what a move does, it's only tested that the right command makes that move. The

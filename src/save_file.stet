@@ -25,6 +25,8 @@ pub type SaveFile {
   locked: io.File,
   // What was last read or saved.
   pub readonly body: List<u8>,
+  // What a save that failed partway may have left in the locked file instead.
+  leftovers: List<List<u8>> = [],
 }
 
 fn header_for(body: [u8], at: Size) -> List<u8> {
@@ -88,11 +90,21 @@ pub fn SaveFile.write(edit self, path: Path, body: [u8]) {
   file = io.open_to_write(path, create: false)
   if not file.stat().is_same_file(@locked.stat()) { @take_over(path, file) }
 
-  // This fails if something else has been written over the save, which isn't the game's to spoil.
+  // Even the locked file may have been filled with something that isn't the game's to spoil.
   found = read_contents(file)
+  if found.body != @body and not @leftovers.has(found.body) { fail Problem.replaced }
+
   trim(file, found)
-  overwrite(file, body)
+  overwrite(file, body) catch e {
+    // The file holds one of these. If it can't be read to see which, either will do next time.
+    @leftovers = [found.body, copy body]
+    left = read_contents(file) catch _ { fail e }
+    @leftovers.retain(leftover => leftover == left.body)
+    fail e
+  }
+
   @body = body
+  @leftovers.clear()
 }
 
 // Another file has the save's name. It's the game's own only if it holds what was last saved.
