@@ -376,3 +376,29 @@ test "a copy of what the game last saved is still its own" with scenarios {
     press(start("--save S"), "", ["Ada 2 6 [ · ] ·"])
   })
 }
+
+test "saving resumes once the save's folder is restored from a copy" with scenarios {
+  on_a_machine(() => {
+    main_host().run_function(() => io.make_folders("d"))
+    game = start("--seed 7 --save d/S")
+    play(game, "2")
+    main_host().run_function(() => {
+      io.make_folders("e")
+      io.copy_file("d/S", "e/S")
+      io.remove_tree("d")
+    })
+
+    play(game, "6")
+    expect warns(game)
+    main_host().run_function(() => io.rename("e", "d"))
+    if each(true, false) {
+      play(game, "27")
+      expect not warns(game)
+      quit_after(game, "")
+      press(start("--save d/S"), "", ["Ada [ 2 ] 6 2 7", "★ • •"])
+    } else {
+      quit_after(game, "")
+      press(start("--save d/S"), "", ["Ada 2 6 [ · ] ·"])
+    }
+  })
+}
