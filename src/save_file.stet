@@ -82,6 +82,9 @@ pub fn SaveFile.open(path: Path) -> SaveFile {
 
 // Saves this body at the path that was opened, even if the file has been removed since.
 pub fn SaveFile.write(edit self, path: Path, body: [u8]) {
+  // Only a save that works changes what the game knows its own file by.
+  claim if succeeds { @body == body } else { @body == old @body }
+
   if not io.exists(path) {
     @body = body
     create(path, body)

@@ -179,6 +179,7 @@ fn check_ownership(steps: [Step]) {
 
         Fs.failing_calls = []
         if foreign is some(whole) { expect not has_worked and io.read("S") == whole }
+        if foreign is none and step is :write(_) { expect has_worked }
         if has_worked {
           expect saved_text() == sample.body
           last_saved = sample
@@ -199,13 +200,14 @@ fn check_ownership(steps: [Step]) {
   }
 }
 
-test "the game never writes over a save that isn't its own" (steps: List<Step>) {
+test "the game writes over a save exactly when it's its own" (steps: List<Step>) {
   check_ownership(steps)
 }
 
 test "wherever a save fails, the game still knows what's put there afterward" {
   check_ownership([
-    :write_failing(:two, each(0..=25)),
+    each(Step.write(:short), Step.remove),
+    :write_failing(:two, each(0..=40)),
     :put(each(Sample.all), each(Means.all)),
     :write(:long),
   ])
