@@ -85,10 +85,8 @@ pub fn SaveFile.write(edit self, path: Path, body: [u8]) {
   // Only a save that works changes what the game knows its own file by.
   claim if succeeds { @body == body } else { @body == old @body }
 
-  if not io.exists(path) {
-    @body = body
-    create(path, body)
-  }
+  // It comes back as it was last saved, so that it's the game's own even if the rest fails.
+  if not io.exists(path) { create(path, @body) }
 
   file = io.open_to_write(path, create: false)
   if not file.stat().is_same_file(@locked.stat()) { @take_over(path, file) }
