@@ -88,6 +88,14 @@ class Game:
         self.process.kill()
         self.end()
 
+    def hang_up(self):
+        os.close(self.keyboard)
+        assert self.process.wait(30) == -signal.SIGHUP
+
+    def terminate(self):
+        self.process.terminate()
+        assert self.end() == -signal.SIGTERM
+
 
 def expect_saved(path, expected):
     game = Game("--save", path)
@@ -109,14 +117,34 @@ def the_save_is_in_the_home_folder():
 def closing_the_terminal_or_sigterm_loses_nothing():
     game = Game("--seed", "7", "--save", "left")
     game.press("26", "Ada 2 6 [")
-    os.close(game.keyboard)
-    assert game.process.wait(30) == -signal.SIGHUP
+    game.hang_up()
 
     game = Game("--save", "left")
     game.press("2", "Ada 2 6 2 [")
-    game.process.terminate()
-    assert game.end() == -signal.SIGTERM
+    game.terminate()
     expect_saved("left", "Ada 2 6 2 [")
+
+
+def expect_star_kept(waiting, leave):
+    """Wins a star just after a save, sends the keys that are to be waiting, and leaves."""
+    game = Game("--seed", "7", "--save", "star")
+    game.watch(0.5)
+    game.press("262", "Ada 2 6 2 [")
+    game.watch(0.02)
+    game.press("7", "★")
+    os.write(game.keyboard, waiting.encode())
+    time.sleep(0.01)
+    leave(game)
+
+    game = Game("--save", "star", "--night", "1")
+    assert "Ada [ 2 ] 6 2 7" in game.screen() and "★" in game.screen(), f"lost by {leave.__name__}"
+    assert game.quit() == 0
+    os.remove("star")
+
+
+def leaving_keeps_what_was_shown_while_keys_wait():
+    for leave in Game.hang_up, Game.terminate:
+        expect_star_kept("p" + "t" * 2000, leave)
 
 
 def a_kill_loses_a_second_at_most_even_while_keys_pile_up():
@@ -192,6 +220,7 @@ def five_thousand_changes_are_quick_and_all_kept():
 
 the_save_is_in_the_home_folder()
 closing_the_terminal_or_sigterm_loses_nothing()
+leaving_keeps_what_was_shown_while_keys_wait()
 a_kill_loses_a_second_at_most_even_while_keys_pile_up()
 a_second_game_is_refused_while_the_first_saves()
 play_goes_on_while_the_save_is_out_of_reach()
