@@ -32,6 +32,7 @@ class Game:
             start_new_session=True,
             preexec_fn=lambda: fcntl.ioctl(0, termios.TIOCSCTTY, 0),
         )
+        self.terminal_name = os.ttyname(terminal)
         os.close(terminal)
         self.cells, self.row, self.column, self.unread = {}, 0, 0, ""
         self.decoder = codecs.getincrementaldecoder("utf-8")()
@@ -96,6 +97,23 @@ class Game:
         self.process.terminate()
         assert self.end() == -signal.SIGTERM
 
+    def interrupt(self):
+        self.process.send_signal(signal.SIGINT)
+        assert self.end() == -signal.SIGINT
+
+    def kill_after_a_second(self):
+        self.watch(1)
+        self.kill()
+
+    def terminate_while_stalled(self):
+        """The terminal takes no more output, as on a connection that has hung."""
+        terminal = os.open(self.terminal_name, os.O_RDWR | os.O_NOCTTY)
+        termios.tcflow(terminal, termios.TCOOFF)
+        os.close(terminal)
+        self.process.terminate()
+        time.sleep(2)
+        self.kill()
+
 
 def expect_saved(path, expected):
     game = Game("--save", path)
@@ -143,8 +161,25 @@ def expect_star_kept(waiting, leave):
 
 
 def leaving_keeps_what_was_shown_while_keys_wait():
-    for leave in Game.hang_up, Game.terminate:
-        expect_star_kept("p" + "t" * 2000, leave)
+    for leave in (
+        Game.hang_up,
+        Game.terminate,
+        Game.interrupt,
+        Game.kill_after_a_second,
+        Game.terminate_while_stalled,
+    ):
+        for waiting in "", "p" + "t" * 2000:
+            expect_star_kept(waiting, leave)
+
+
+def no_run_of_keys_keeps_a_signal_waiting():
+    """The game has five seconds to stop, so the keys mustn't use them up."""
+    for options in ["--save", "runs"], ["--no-save"]:
+        for keys in "t", "hc", "3\x7f", "1234567 \tcuhkbtnp?x\r":
+            game = Game("--seed", "1", "--night", "10", *options)
+            os.write(game.keyboard, (keys * (4000 // len(keys))).encode())
+            time.sleep(0.01)
+            assert seconds_for(game.terminate) < 2, f"held up by {keys!r} with {options}"
 
 
 def a_kill_loses_a_second_at_most_even_while_keys_pile_up():
@@ -221,6 +256,7 @@ def five_thousand_changes_are_quick_and_all_kept():
 the_save_is_in_the_home_folder()
 closing_the_terminal_or_sigterm_loses_nothing()
 leaving_keeps_what_was_shown_while_keys_wait()
+no_run_of_keys_keeps_a_signal_waiting()
 a_kill_loses_a_second_at_most_even_while_keys_pile_up()
 a_second_game_is_refused_while_the_first_saves()
 play_goes_on_while_the_save_is_out_of_reach()
