@@ -27,6 +27,7 @@
 13. k never changes the board, and one u undoes whatever b changed.
 14. A draft on one night never changes another night.
 15. The game never writes over a save that isn't its own, and never refuses one that is.
+16. While saving works, no move that I've seen is lost by leaving.
 
 ## Other rules
 - The puzzle sets each neighbor's pitch. No two houses start on one beat, but neighbors may join in
@@ -84,8 +85,9 @@
   markers, cursor, picked house, lamp, draft and whole undo history. The singing, an open help page,
   the last move's words and the clash picked by Tab are forgotten. A save from before there were
   drafts opens with none.
-- Leaving by q, Ctrl-C, SIGTERM or closing the terminal loses nothing. Being killed outright loses
-  at most the last second, and leaves a save that opens.
+- Leaving by q, Ctrl-C, SIGTERM or closing the terminal keeps every move that the screen has shown,
+  however many keys are waiting. Those whose moves haven't been shown may be dropped, from the end.
+- Being killed outright loses at most the last second, and leaves a save that opens.
 - After 5,000 changes, laying a tile takes under a tenth of a second, and starting under a second.
 - The game won't start on a save that's empty, cut short, not a save, against the rules, unreadable,
   impossible to create or open in another game. It exits with 1, and one line on standard error

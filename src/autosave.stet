@@ -1,5 +1,6 @@
 // Saves the game while it's played. That's a task of its own, so no key waits for the disk.
 import bytes
+import screen_io { ScreenIo }
 import tasks
 import ./app { Saved }
 import ./save_file { SaveFile }
@@ -54,5 +55,18 @@ pub fn keep_up(edit file: SaveFile, path: Path) {
     }
 
     _ = tasks.sleep(pause)
+  }
+}
+
+// Stands between the view and the terminal, so that the terminal never gets in the way of a save.
+pub data SaveFirst {}
+
+pub SaveFirst is ScreenIo {
+  forward size, palette, is_full_screen, hold, release, draw, read, wait_for_resize, suspend
+
+  // After a signal this only resets modes, as leaving the full screen will do after the last save.
+  // On a terminal that has stalled, it would block until the time to stop had run out.
+  fn write(self, text: Str) {
+    if not tasks.is_canceled() { ScreenIo.write(text) }
   }
 }

@@ -50,25 +50,35 @@ fn run_on_screen(play: fn(terminal.Screen) -> ui.Ending) -> u8 {
   }
 }
 
+// `ui.run` works through all the keys that it has read before it heeds a signal, and thousands of
+// them can take longer than `time_to_stop`. Quitting drops the rest, which haven't been shown.
+fn quit_if_signaled() {
+  if not tasks.yield_now() { ui.quit() }
+}
+
 fn run_view(edit app: App, screen: terminal.Screen) -> ui.Ending {
   with ScreenIo = screen.io() {
     ui.run(
       edit app,
       ui.Options { uses_mouse: false },
-      (edit draft, edit provider) => with ui.View = edit provider { view.show(edit draft) },
+      (edit draft, edit provider) => with ui.View = edit provider {
+        view.show(edit draft)
+        quit_if_signaled()
+      },
     )
   }
 }
 
 // Runs the view, and shows the saving task each state that the game reaches.
 fn run_saved_view(edit app: App, screen: terminal.Screen) -> ui.Ending {
-  with ScreenIo = screen.io() {
+  with ScreenIo = screen.io(), ScreenIo = autosave.SaveFirst {} {
     ui.run(
       edit app,
       ui.Options { uses_mouse: false, redraw_on: autosave.reported },
       (edit draft, edit provider) => with ui.View = edit provider {
         view.show(edit draft, Autosave.is_failing())
         Autosave.post(draft.saved())
+        quit_if_signaled()
       },
     )
   }

@@ -31,6 +31,7 @@ test "the terminal is put back after SIGTERM" {
   Signals.after(1s, :term)
   _ = main()
   expect Terminal.mode is :normal and Signals.exit_signal == :term
+  expect Stdout.out.contains("\x1b[?2004l")  // Bracketed paste is turned off.
 }
 
 test "it says so if there's no terminal" {
