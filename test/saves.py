@@ -17,13 +17,16 @@ KEYS = "? help q quit"
 WARNING = "Your progress isn't being saved."
 PIECE = re.compile(r"\x1b\[([^@-~]*)([@-~])|([^\x1b])", re.S)
 
+# A shell with job control. If the game stops, it says so, and runs fg once it's given a line.
+SHELL = ["sh", "-mc", '"$@"; echo The shell is back.; read line; fg', "sh"]
+
 
 class Game:
-    def __init__(self, *arguments):
+    def __init__(self, *arguments, under=()):
         self.keyboard, terminal = pty.openpty()
         fcntl.ioctl(terminal, termios.TIOCSWINSZ, struct.pack("4H", 24, 80, 0, 0))
         self.process = subprocess.Popen(
-            [os.environ["PROGRAM"], *arguments],
+            [*under, os.environ["PROGRAM"], *arguments],
             stdin=terminal,
             stdout=terminal,
             stderr=terminal,
@@ -192,6 +195,19 @@ def a_kill_loses_a_second_at_most_even_while_keys_pile_up():
     assert game.quit() == 0
 
 
+def a_game_stopped_by_ctrl_z_has_saved_its_moves():
+    game = Game("--seed", "7", "--save", "stopped", under=SHELL)
+    job = os.tcgetpgrp(game.keyboard)
+    game.watch(0.5)
+    for key in b"2", b"6":
+        os.write(game.keyboard, key)
+        game.watch(0.03)
+    game.press("\x1a", "The shell is back.")
+    os.killpg(job, signal.SIGKILL)
+    game.kill()
+    expect_saved("stopped", "Ada 2 6 [")
+
+
 def a_second_game_is_refused_while_the_first_saves():
     game = Game("--seed", "7", "--save", "busy")
     os.symlink("busy", "link")
@@ -258,6 +274,7 @@ closing_the_terminal_or_sigterm_loses_nothing()
 leaving_keeps_what_was_shown_while_keys_wait()
 no_run_of_keys_keeps_a_signal_waiting()
 a_kill_loses_a_second_at_most_even_while_keys_pile_up()
+a_game_stopped_by_ctrl_z_has_saved_its_moves()
 a_second_game_is_refused_while_the_first_saves()
 play_goes_on_while_the_save_is_out_of_reach()
 five_thousand_changes_are_quick_and_all_kept()
