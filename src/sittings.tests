@@ -11,6 +11,7 @@ import ./save_file
 
 const down = "\x1b[B"
 const right = "\x1b[C"
+const leave_screen = "\x1b[?1049l"
 const home_save = "/here/.a-round-down-the-street"
 
 fn on_a_machine(scene: fn()) {
@@ -330,7 +331,7 @@ fn cp(from: Path, to: Path) {
 fn quit_unsaved(game: HostProcess, path: Str, reason: Str) {
   game.type_text("q")
   expect game.wait_for_exit(1s) == 1
-  (_, printed) = game.terminal_output().cut_text("\x1b[?1049l")
+  (_, printed) = game.terminal_output().cut_text(leave_screen)
   expect printed?.trim() == "round: your progress couldn't be saved in {path}: {reason}."
 }
 
@@ -400,5 +401,44 @@ test "saving resumes once the save's folder is restored from a copy" with scenar
       quit_after(game, "")
       press(start("--save d/S"), "", ["Ada 2 6 [ · ] ·"])
     }
+  })
+}
+
+// Starts seed 7's game in S, without dealing it again.
+fn start_dealt() -> HostProcess {
+  main_host().run_function(() => save_file.create("S", bytes.encode(dealt.saved())))
+  start("--save S")
+}
+
+type Millis = Int where 0 <= it <= 300
+type Mishap = nothing | slow_disk | full_for_a_while | deleted
+
+table Exit  | key: Str {
+  quit      | "q"
+  interrupt | "\x03"
+  stop      | "\x1a"
+}
+
+test "by the time I have my shell back, every move is saved" (
+  gaps: (Millis, Millis, Millis),
+  mishap: Mishap,
+  exit: Exit,
+) with scenarios {
+  on_a_machine(() => {
+    game = start_dealt()
+    if mishap is :slow_disk { scenarios.set_disk_fault(:slow(70ms)) }
+    if mishap is :full_for_a_while { scenarios.set_disk_fault(:full, optional: true) }
+    for (key, gap) in [("2", gaps.0), ("6", gaps.1), ("2", gaps.2)] {
+      game.type_text(key)
+      if gap > 0 { scenarios.wait(Duration.from_ms(gap)) }
+    }
+
+    if mishap is :full_for_a_while { scenarios.set_disk_fault(:ok) }
+    if mishap is :deleted { main_host().run_function(() => io.remove("S")) }
+    game.type_text(exit.key)
+    expect becomes_true(5s, () => game.terminal_output().contains(leave_screen))
+    game.signal(:kill)
+    scenarios.set_disk_fault(:ok)
+    press(start("--save S"), "", ["Ada 2 6 2 [ · ]"])
   })
 }
