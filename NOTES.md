@@ -27,7 +27,7 @@
 13. k never changes the board, and one u undoes whatever b changed.
 14. A draft on one night never changes another night.
 15. The game never writes over a save that isn't its own, and never refuses one that is.
-16. While saving works, no move that I've seen is lost by leaving.
+16. While saving works, no move that I've seen is lost by leaving, or after Ctrl-Z.
 
 ## Other rules
 - The puzzle sets each neighbor's pitch. No two houses start on one beat, but neighbors may join in
@@ -87,13 +87,16 @@
   drafts opens with none.
 - Leaving by q, Ctrl-C, SIGTERM or closing the terminal keeps every move that the screen has shown,
   however many keys are waiting. Those whose moves haven't been shown may be dropped, from the end.
+- Ctrl-Z saves every move before it, and then stops the game, even if that save fails. A stopped
+  game still keeps other games out of its save, and `fg` resumes it.
 - Being killed outright loses at most the last second, and leaves a save that opens.
 - After 5,000 changes, laying a tile takes under a tenth of a second, and starting under a second.
 - The game won't start on a save that's empty, cut short, not a save, against the rules, unreadable,
   impossible to create or open in another game. It exits with 1, and one line on standard error
   names the file and the reason, and suggests `--no-save`.
 - If a save fails during play, the bottom row says so until one works. The game tries again at each
-  change, and on leaving. If that last try fails, it says so on standard error, and q exits with 1.
+  change, at Ctrl-Z and on leaving. If that last try fails, it says so on standard error, and q
+  exits with 1.
 - If that last try fails after Ctrl-C or a signal, the exit code is still the interruption's.
 - A file is the game's own if it holds what the game last opened or succeeded in saving, however it
   got there and however many saves have failed since. So is the file that a failed save left.

@@ -17,8 +17,8 @@ KEYS = "? help q quit"
 WARNING = "Your progress isn't being saved."
 PIECE = re.compile(r"\x1b\[([^@-~]*)([@-~])|([^\x1b])", re.S)
 
-# A shell with job control. If the game stops, it says so, and runs fg once it's given a line.
-SHELL = ["sh", "-mc", '"$@"; echo The shell is back.; read line; fg', "sh"]
+# A shell with job control. If the game stops, it says so on the top row, and Enter runs fg.
+SHELL = ["sh", "-mc", r'"$@"; printf "\033[HThe shell is back."; read line; fg', "sh"]
 
 
 class Game:
@@ -208,6 +208,20 @@ def a_game_stopped_by_ctrl_z_has_saved_its_moves():
     expect_saved("stopped", "Ada 2 6 [")
 
 
+def a_stopped_game_keeps_its_save_and_resumes_even_if_saving_failed():
+    os.mkdir("held")
+    game = Game("--seed", "7", "--save", "held/S", under=SHELL)
+    os.rename("held", "moved")
+    game.press("2\x1a", "The shell is back.")
+    second = subprocess.run([os.environ["PROGRAM"], "--save", "moved/S"], stderr=subprocess.PIPE)
+    assert second.returncode == 1 and b"another running game" in second.stderr
+    game.press("\n", WARNING)
+    os.rename("moved", "held")
+    game.press("6", KEYS)
+    assert game.quit() == 0
+    expect_saved("held/S", "Ada 2 6 [")
+
+
 def a_second_game_is_refused_while_the_first_saves():
     game = Game("--seed", "7", "--save", "busy")
     os.symlink("busy", "link")
@@ -275,6 +289,7 @@ leaving_keeps_what_was_shown_while_keys_wait()
 no_run_of_keys_keeps_a_signal_waiting()
 a_kill_loses_a_second_at_most_even_while_keys_pile_up()
 a_game_stopped_by_ctrl_z_has_saved_its_moves()
+a_stopped_game_keeps_its_save_and_resumes_even_if_saving_failed()
 a_second_game_is_refused_while_the_first_saves()
 play_goes_on_while_the_save_is_out_of_reach()
 five_thousand_changes_are_quick_and_all_kept()
