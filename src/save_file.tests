@@ -221,3 +221,38 @@ test "wherever two saves fail in a row, the game still knows its own" {
     :write(:two),
   ])
 }
+
+test "a save that can be read opens, in one game at a time, and is written once it can be" {
+  io.make_folders("d")
+  create("d/S", "one")
+  file_details.chmod("d", each(0o755, 0o555))
+  file_details.chmod("d/S", each(0o400, 0o444, 0o555, 0o644))
+  var save = SaveFile.open("d/S")
+  expect save.body == "one".bytes
+
+  for mode in [0o444, 0o644, 0o400, 0o600] {
+    file_details.chmod("d/S", mode)
+    expect SaveFile.open("d/S") fails Problem.in_use
+    if mode >= 0o600 {
+      save.write("d/S", "{mode}")
+      expect read_contents(io.open("d/S")).body == "{mode}".bytes
+    } else {
+      expect save.write("d/S", "{mode}") fails io.Error { reason: :denied, .. }
+    }
+  }
+}
+
+test "a save opens on a disk that's read-only, or has no locks" {
+  create("S", "one")
+  match each(1, 2, 3) {
+    1 => Disk.open.answer_next(:failed(:read_only))
+    2 => Fs.has_flock = false
+    else => {
+      // A network disk won't give a lock of its own to a game that may only read.
+      file_details.chmod("S", 0o444)
+      FileControl.flock.answer_next(:failed(:other))
+    }
+  }
+
+  expect SaveFile.open("S").body == "one".bytes
+}

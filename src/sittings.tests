@@ -478,3 +478,14 @@ test "once a read-only save is made writable, my next change is saved" with scen
     press(start("--save R"), "", ["Ada [ 2 ] 6 2 7", "★ • •"])
   })
 }
+
+test "a read-only save from before there were drafts warns only after a move" with scenarios {
+  on_a_machine(() => {
+    write_file("S", before_drafts)
+    chmod("S", 0o444)
+    game = start("--save S")
+    scenarios.wait(1s)
+    expect not warns(game)
+    press(game, "u", [warning])
+  })
+}

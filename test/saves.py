@@ -20,16 +20,19 @@ PIECE = re.compile(r"\x1b\[([^@-~]*)([@-~])|([^\x1b])", re.S)
 # A shell with job control. If the game stops, it says so on the top row, and Enter runs fg.
 SHELL = ["sh", "-mc", r'"$@"; printf "\033[HThe shell is back."; read line; fg', "sh"]
 
+# File modes bind root only once it has given these up.
+BOUND = ["setpriv", "--bounding-set=-dac_override,-dac_read_search"] if os.geteuid() == 0 else []
+
 
 class Game:
-    def __init__(self, *arguments, under=()):
+    def __init__(self, *arguments, under=(), stderr=None):
         self.keyboard, terminal = pty.openpty()
         fcntl.ioctl(terminal, termios.TIOCSWINSZ, struct.pack("4H", 24, 80, 0, 0))
         self.process = subprocess.Popen(
             [*under, os.environ["PROGRAM"], *arguments],
             stdin=terminal,
             stdout=terminal,
-            stderr=terminal,
+            stderr=stderr or terminal,
             # The home folder is the script's own, so a player's save is out of reach.
             env={"HOME": os.getcwd(), "TERM": "xterm", "LANG": "C.UTF-8"},
             start_new_session=True,
@@ -251,6 +254,18 @@ def play_goes_on_while_the_save_is_out_of_reach():
     expect_saved("folder/S", "Ada 2 6 [")
 
 
+def a_save_opens_whatever_its_mode_with_no_word_for_a_programmer():
+    assert Game("--seed", "7", "--save", "R").quit() == 0
+    unsaved = (1, b"round: your progress couldn't be saved in R: access is denied.\n")
+    for at_first in 0o444, 0o400, 0o644:
+        for later, expected in (0o444, unsaved), (0o000, unsaved), (0o644, (0, b"")):
+            os.chmod("R", at_first)
+            game = Game("--save", "R", under=BOUND, stderr=subprocess.PIPE)
+            os.chmod("R", later)
+            game.press("n", WARNING if expected == unsaved else KEYS)
+            assert (game.quit(), game.process.stderr.read()) == expected
+
+
 def five_thousand_changes_are_quick_and_all_kept():
     game = Game("--seed", "1", "--night", "10", "--save", "long")
     for _ in range(10):
@@ -292,4 +307,5 @@ a_game_stopped_by_ctrl_z_has_saved_its_moves()
 a_stopped_game_keeps_its_save_and_resumes_even_if_saving_failed()
 a_second_game_is_refused_while_the_first_saves()
 play_goes_on_while_the_save_is_out_of_reach()
+a_save_opens_whatever_its_mode_with_no_word_for_a_programmer()
 five_thousand_changes_are_quick_and_all_kept()
