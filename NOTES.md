@@ -28,6 +28,7 @@
 14. A draft on one night never changes another night.
 15. The game never writes over a save that isn't its own, and never refuses one that is.
 16. While saving works, no move that I've seen is lost by leaving, or after Ctrl-Z.
+17. A good save that I can read opens, unless another game has it open.
 
 ## Other rules
 - The puzzle sets each neighbor's pitch. No two houses start on one beat, but neighbors may join in
@@ -102,6 +103,9 @@
   got there and however many saves have failed since. So is the file that a failed save left.
 - A save that's deleted during play is written again. Anything that's put in its place and isn't the
   game's own, even an earlier copy of the same game, is left alone, and saving fails.
-- A save that can be read but not written opens, and saving then fails. A link that leads nowhere
-  counts as a save that can't be created.
+- A save that can be read but not written opens, in one game at a time. Saving then fails, until
+  the file is made writable. The warning comes with the first change, which `--night` may make.
+- On a disk that has no locks, a second game can open the same save. Once one has saved a change,
+  the other's saves fail. On a network disk, games that may only read a save can share it.
+- A link that leads nowhere counts as a save that can't be created.
 - With no HOME, the game won't start unless it's given `--save`, `--no-save` or `--seed`.

@@ -62,11 +62,14 @@ night that you left. **To start over, quit the game and delete that file.**
 
 The game won't start on a save that's damaged, can't be read or created, or is open in another game.
 It says why, and leaves the file as it is. If saving fails during play, the bottom row says so.
+A read-only save opens, but nothing is saved until you make it writable. Leaving, or stopping the
+game with Ctrl-Z, saves every move that you've seen.
 
 If you put another save in its place during play, even an earlier copy of the same game, the game
 leaves that alone and saving fails. Delete that file, or put back what the game last saved, and your
 next change is saved. The game can miss a copy that lands in the very moment of saving, and write
-over it, so it's safest to quit before you restore a backup.
+over it, so it's safest to quit before you restore a backup. On a disk that has no file locks, it
+can't tell that another game has the save open, and the same limit goes for that game's saves.
 
 ## What's proved
 The proofs stop at the game's state, so they don't cover keys, the screen and its words, or the disk.

@@ -56,9 +56,10 @@ fn Mailbox.report(edit self, has_failed: Bool) {
 
 fn Mailbox.is_failing(self) -> Bool { @has_failed }
 
-// Tries to save each change, until the task is canceled.
-pub fn keep_up(edit file: SaveFile, path: Path) {
-  var tried = copy file.body
+// Tries to save each change to the game that was opened, until the task is canceled.
+pub fn keep_up(edit file: SaveFile, path: Path, opened: Saved) {
+  // An older save's own bytes differ from these, though nothing has changed.
+  var tried = bytes.encode(opened)
   while posted.wait_until(() => Autosave.has_work()) and not tasks.is_canceled() {
     is_urgent = Autosave.is_urgent()
     latest = Autosave.collect().map(saved => bytes.encode(saved)) else tried

@@ -100,6 +100,7 @@ fn play_saved(options: Options, path: Path) -> u8 {
     return io.report(1, "round: can't open the save {path}: {e.reason}. {way_round}")
   }
 
+  opened = app.saved()
   if options.night is some(night) { app.go_to(night - 1) }
 
   var last_trouble: Trouble? = none
@@ -108,7 +109,7 @@ fn play_saved(options: Options, path: Path) -> u8 {
       tasks.cancel_when_with(
         edit file,
         () => run_saved_view(edit app, screen),
-        (edit held) => autosave.keep_up(edit held, path),
+        (edit held) => autosave.keep_up(edit held, path, opened),
       )
     }
 

@@ -67,17 +67,38 @@ pub fn create(path: Path, body: [u8]) {
 
 // Reads a save, and keeps other games out of it until the result is dropped.
 pub fn SaveFile.open(path: Path) -> SaveFile {
-  // A network disk only locks a file that's open for writing. One that can't be may still be read.
-  locked = io.open_to_write(path, create: false) catch io.Error {
-    reason: :denied | :read_only,
-    ..,
-  } {
-    io.open(path)
-  }
-
-  locked.lock(lock_wait) catch io.Error { reason: :busy, .. } { fail Problem.in_use }
+  locked = open_locked(path)
   body = read_contents(locked).body
   SaveFile { locked, body }
+}
+
+fn open_locked(path: Path) -> io.File {
+  file = io.open_to_write(path, create: false) catch io.Error { reason: :denied | :read_only, .. } {
+    return open_read_only(path)
+  }
+
+  lock(file)
+  file
+}
+
+fn open_read_only(path: Path) -> io.File {
+  // This mode needs only permission to read, and unlike `io.open` it allows an exclusive lock.
+  file = match Disk.open(:path(path), :manage, :default) {
+    :ok(handle) => io.File.of(handle, path.display())
+    :failed(reason) => fail io.error(path, reason)
+  }
+
+  // A network disk gives a reader only a shared lock, which still keeps out a game that can write.
+  lock(file) catch io.Error { reason: :other, .. } { lock(file, is_shared: true) }
+  file
+}
+
+// On a disk that has no locks, play goes on, since each game writes over only its own save.
+fn lock(file: io.File, is_shared: Bool = false) {
+  file.lock(lock_wait, is_shared) catch e {
+    if e.reason is :busy { fail Problem.in_use }
+    if e.reason is not :unsupported { fail e }
+  }
 }
 
 // Saves this body at the path that was opened, even if the file has been removed since.
