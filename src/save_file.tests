@@ -256,3 +256,14 @@ test "a save opens on a disk that's read-only, or has no locks" {
 
   expect SaveFile.open("S").body == "one".bytes
 }
+
+// If such a file is only dropped, the runtime prints a line that's meant for a programmer.
+test "a file whose sync has failed is closed" {
+  var save = begun("one")
+  Fs.syncs_before_failure = each(0..4)
+  for _ in 0..2 {
+    closed = Disk.close.calls.size
+    expect save.write("S", "two") fails io.Error { .. }
+    expect Disk.close.calls.size == closed + 1
+  }
+}
