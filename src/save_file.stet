@@ -112,6 +112,17 @@ pub fn SaveFile.write(edit self, path: Path, body: [u8]) {
   file = io.open_to_write(path, create: false)
   if not file.stat().is_same_file(@locked.stat()) { @take_over(path, file) }
 
+  @write_if_own(file, body) catch e {
+    // Dropping it after a failed sync would print a line that's meant for a programmer.
+    file.close() catch _ {}
+    fail e
+  }
+
+  @body = body
+  @leftovers.clear()
+}
+
+fn SaveFile.write_if_own(edit self, file: io.File, body: [u8]) {
   // Even the locked file may have been filled with something that isn't the game's to spoil.
   found = read_contents(file)
   if found.body != @body and not @leftovers.has(found.body) { fail Problem.replaced }
@@ -124,9 +135,6 @@ pub fn SaveFile.write(edit self, path: Path, body: [u8]) {
     @leftovers.retain(leftover => leftover == left.body)
     fail e
   }
-
-  @body = body
-  @leftovers.clear()
 }
 
 // Another file has the save's name. It's the game's own only if it holds what was last saved.
