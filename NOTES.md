@@ -1,10 +1,8 @@
 # Notes
 
 ## Open questions
-- What should b do after t? The draft ticket doesn't say, and bringing the old tiles back would
-  break rule 6. For now a draft belongs to the tray that it was kept on, and on any other b says
-  that there's none. That goes even for a tray with the tiles for it, where a draft made with hints
-  could otherwise win a star.
+- Should leaving a read-only save report a failure if I changed nothing? For now it does, and q
+  exits with 1, as it does when the disk is full. Ctrl-Z brings the warning in the same way.
 
 ## Rules that must always hold
 1. Every house sings exactly my melody, moved by its own delay and pitch.
@@ -65,6 +63,8 @@
 - b puts the draft back, clashes and all, picks Ada, puts the cursor on beat 1 and says "Back to
   your draft." If the board already matches, it says the same, but moves nothing and gives u nothing
   to undo. With no draft, it moves nothing, and says "There's no draft to go back to. k keeps one."
+- A draft belongs to the tray that it was kept on. On any other, even one with the same tiles, b
+  says that there's none.
 - A draft outlasts b, clearing, hints and undo. t sets it aside with its tray, and undoing t brings
   both back, unless k has replaced the draft since. Undoing the t that dealt the draft's own tray
   leaves no draft to go back to, since nothing brings that tray back.

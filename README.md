@@ -135,6 +135,8 @@ proofs take the charts as given, and don't say that the game never hangs or cras
   board, cursor, picked house, record of help, lamp, draft and undo history.
 - Each night's part of a save reads back as it was written. That the whole save does, and that the
   game accepts a good one, is only tested.
+- The game's record of what it last saved changes only when a save works, and is then what it was
+  asked to save. Telling its own file from another by that record is only tested.
 
 ## What's only tested
 - Which command each key gives, and what that does beyond the rules above, such as which beat it
@@ -158,6 +160,12 @@ proofs take the charts as given, and don't say that the game never hangs or cras
 - All that's done with the file: which one is used, when it's saved, what's refused, and that one
   which can't be opened is left alone. Tests run several games at once, and try signals, kills, a
   full or failing disk and power cuts.
+- That the game writes over a save exactly when it's its own. Tests draw runs of saves, failures,
+  copies and deletions, and compare them with a plain model.
+- That leaving keeps the moves that you've seen with thousands of keys waiting, and that Ctrl-Z
+  saves first.
+- That a read-only save opens, in one game at a time. Read-only disks, network disks and those with
+  no locks are only simulated.
 - That after 5,000 changes, starting takes under a second, and laying a tile, k or b under a
   tenth of one. Here they take about 0.02 s and 0.003 s.
 
