@@ -1,9 +1,5 @@
 # Notes
 
-## Open questions
-- Should leaving a read-only save report a failure if I changed nothing? For now it does, and q
-  exits with 1, as it does when the disk is full. Ctrl-Z brings the warning in the same way.
-
 ## Rules that must always hold
 1. Every house sings exactly my melody, moved by its own delay and pitch.
 2. I'm shown every clash, and nothing that isn't one.
@@ -98,6 +94,7 @@
 - If a save fails during play, the bottom row says so until one works. The game tries again at each
   change, at Ctrl-Z and on leaving. If that last try fails, it says so on standard error, and q
   exits with 1.
+- Leaving, or Ctrl-Z, tries a save even if nothing has changed, and reports a failure as usual.
 - If that last try fails after Ctrl-C or a signal, the exit code is still the interruption's.
 - A file is the game's own if it holds what the game last opened or succeeded in saving, however it
   got there and however many saves have failed since. So is the file that a failed save left.
