@@ -6,12 +6,11 @@ import io
 import extra/tui
 import server/scenarios { HostProcess, becomes_true, main_host, read_file_bytes, write_file }
 import ./app { App }
+import ./keystrokes { down, right }
 import ./main
 import ./meddling
 import ./save_file
 
-const down = "\x1b[B"
-const right = "\x1b[C"
 const leave_screen = "\x1b[?1049l"
 const home_save = "/here/.a-round-down-the-street"
 

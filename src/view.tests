@@ -1,39 +1,12 @@
-// A Session runs the view with no terminal.
 import random
 import extra/tui { Key, Mods }
+import ./keystrokes { backspace, down, left, right, up }
 import ./nights
 import ./reading { expect_truthful }
-import ./samples { spelled, winning_moves }
-
-const up = "\x1b[A"
-const down = "\x1b[B"
-const left = "\x1b[D"
-const right = "\x1b[C"
-const backspace = "\x7f"
-
-// Dealing is slow in a test build, so the tests with generated inputs share one deal.
-const last_night = App.new(1, 9)
-
-fn render(edit session: ui.Session, edit state: App) -> Text {
-  session.render((edit provider) => with ui.View = edit provider { show(edit state) }).text()
-}
-
-// Returns the text on the screen after these keys are typed.
-fn screen_after(edit state: App, typed: Str) -> Text {
-  var session = ui.Session.new((80, 24))
-  session.send_keys(typed)
-  render(edit session, edit state)
-}
-
-fn winning_keys(state: App) -> Text {
-  winning_moves(state.current().board)
-    .map(move => match move {
-      :lay(tile) => "{tile}"
-      :rest => " "
-      :down => down
-      else => right
-    })
-    .join("")
+import ./samples { spelled }
+import ./screen_tests/playing {
+  after, every_key, lamps_on, last_night, markers, muddle_keys, render, render_frame, screen_after,
+  shuffled_melody_keys, truthful_screen_after, winning_keys,
 }
 
 test "the first screen has the tray, the chart and what to do" {
@@ -122,8 +95,6 @@ test "a night on which a marker has to move says so, and its first hint moves on
   expect screen_after(edit state, "").contains("began where no melody works")
   expect screen_after(edit state, "h").contains("so Bo now joins on beat")
 }
-
-fn markers(state: App) -> [Size] { state.current().board.round.delays }
 
 test "a hint slides the marker that wins at once, and leaves the melody alone" {
   var state = App.new(7, 4)
@@ -235,13 +206,6 @@ test "Backspace takes a tile back on a terminal that sends it as Ctrl-H" {
   expect melody_after("3 7\x08") == "3..........."
 }
 
-// The last night after these keys are typed.
-fn after(typed: Str) -> App {
-  var state = copy last_night
-  _ = screen_after(edit state, typed)
-  state
-}
-
 test "the arrows pick a house, and move the cursor or its marker the way that they point" {
   expect after(down).current().house == 1 and after(up).current().house == 3
   expect after(right).current().cursor == 1 and after(left).current().cursor == 11
@@ -265,36 +229,6 @@ test "n and p change the night, t changes the tray, and Enter waits for sleep" {
   expect after("t").current().board.tray != last_night.current().board.tray
   expect after("np\r").plays == last_night.plays
 }
-
-const every_key: List<Text> = [
-  "1",
-  "2",
-  "3",
-  "4",
-  "5",
-  "6",
-  "7",
-  "0",
-  "9",
-  " ",
-  backspace,
-  "\t",
-  "\r",
-  up,
-  down,
-  right,
-  left,
-  "c",
-  "u",
-  "h",
-  "k",
-  "b",
-  "t",
-  "n",
-  "p",
-  "?",
-  "é",
-]
 
 test "whatever is typed, the screen tells the truth about the rows, the tray, clashes and sleep" (
   index: nights.Index,
@@ -334,26 +268,6 @@ test "while the window is too small, no key changes the game, and q quits" (
   session.send_keys("q")
   _ = render(edit session, edit state)
   expect session.has_quit()
-}
-
-// Drawn keys seldom fill a long melody or take a marker far, so these keys lay the whole tray.
-fn shuffled_melody_keys(state: App, edit rng: random.Rng) -> Text {
-  var slots = copy state.current().board.answer.melody
-  rng.shuffle(edit slots)
-  slots.map(slot => if slot is some(tile) { "{tile}" } else { " " }).join("")
-}
-
-// These lay the whole tray, and then scatter the markers.
-fn muddle_keys(state: App, edit rng: random.Rng) -> Text {
-  var typed = shuffled_melody_keys(state, edit rng)
-  for _ in 1..state.night().lifts.size { typed += down + right.repeat(rng.below(12)) }
-  typed
-}
-
-fn truthful_screen_after(edit state: App, typed: Str) -> Text {
-  screen = screen_after(edit state, typed)
-  expect_truthful(screen, state.current())
-  screen
 }
 
 test "on every night, the screen is truthful with each marker and the cursor on every beat" {
@@ -423,9 +337,6 @@ test "a night won unaided has a star, which stays if a move wakes the street" {
   expect screen.contains("  • • ★ • • • • • • •") and screen.contains("with 1 tile to go.")
 }
 
-// The ten lamps, as the top row shows them.
-fn lamps_on(screen: Str) -> Text { screen.lines()[0].words().list().last_items(10).join("") }
-
 test "a helped tray earns a z, even if the hint was undone, and another tray can earn the star" {
   var state = App.new(7, 0)
   expect lamps_on(screen_after(edit state, "hu2627")) == "z•••••••••"
@@ -475,8 +386,7 @@ test "a tile keeps its color in every echo, unless it clashes" {
   var rng = random.new(1)
   for key in shuffled_melody_keys(state, edit rng).char_list() {
     session.send_keys("{key}")
-    frame = session.render((edit provider) => with ui.View = edit provider { show(edit state) })
-    reading.expect_colors(frame, state.current())
+    reading.expect_colors(render_frame(edit session, edit state), state.current())
   }
 }
 
