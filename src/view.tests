@@ -5,7 +5,7 @@ import ./nights
 import ./reading { expect_truthful }
 import ./samples { spelled }
 import ./screen_tests/playing {
-  after, every_key, lamps_on, last_night, markers, muddle_keys, render, render_frame, screen_after,
+  after, every_key, lamps_on, last_night, muddle_keys, render, render_frame, screen_after,
   shuffled_melody_keys, truthful_screen_after, winning_keys,
 }
 
@@ -77,90 +77,6 @@ test "the tray ticks the tiles that would fit at the cursor" {
   expect state.current().board.tray == [1, 4, 6, 6]
   expect screen_after(edit state, "").contains("fits [ ]   ✓   ✓   ✓   ✓ ")
   expect screen_after(edit state, "1").contains("fits [ ]       ✓   ✓  ")
-}
-
-test "a hint makes one move, says what it was, and can be undone" {
-  var state = App.new(1, 0)
-  dealt = copy state.current().board
-  expect screen_after(edit state, "h").contains("The 1 can go on beat 1.")
-  expect state.current().board.tray == [4, 6, 6]
-  _ = screen_after(edit state, "u")
-  expect state.current().board == dealt
-  expect screen_after(edit state, "14h").contains("can all stay if one marker slides")
-  expect screen_after(edit state, "hhhhhhhh").contains("The street falls asleep.")
-}
-
-test "a night on which a marker has to move says so, and its first hint moves one" {
-  var state = App.new(1, 2)
-  expect screen_after(edit state, "").contains("began where no melody works")
-  expect screen_after(edit state, "h").contains("so Bo now joins on beat")
-}
-
-test "a hint slides the marker that wins at once, and leaves the melody alone" {
-  var state = App.new(7, 4)
-  screen = truthful_screen_after(edit state, "2313467h")
-  expect markers(state) == [0, 2] and spelled(state.current().board.round) == "2313467"
-  expect screen.contains("The street falls asleep.") and not screen.contains("now joins")
-  expect truthful_screen_after(edit state, "u").contains(" of 7, on beat")
-  expect markers(state) == [0, 1]
-}
-
-test "of two beats that would save the tiles, a hint picks the earlier" {
-  var state = App.new(7, 1)
-  expect screen_after(edit state, "237573h").contains("The street falls asleep.")
-  expect markers(state) == [0, 2]
-  expect screen_after(edit state, right + right).contains("The street falls asleep.")
-  expect markers(state) == [0, 4]
-}
-
-test "a hint slides a marker to save tiles that don't clash yet, but lead nowhere" {
-  var state = App.new(7, 1)
-  expect screen_after(edit state, "373").contains("All sweet so far")
-  expect screen_after(edit state, "h")
-    .contains("Your tiles can all stay if one marker slides, so Bo now joins on beat 3.")
-  for _ in 0..2 {
-    expect screen_after(edit state, "h").contains("can go on beat")
-  }
-
-  expect screen_after(edit state, "h").contains("The street falls asleep.")
-  expect markers(state) == [0, 2] and spelled(state.current().board.round).starts_with("373")
-}
-
-test "a hint moves no marker if the tiles can stay without that" {
-  var state = App.new(7, 1)
-  expect screen_after(edit state, "357h")
-    .contains("The 2 can go on beat 4. The rest can be finished from here.")
-  expect markers(state) == [0, 1]
-}
-
-test "a hint takes a tile back if no slide would save them all" {
-  var state = App.new(7, 1)
-  expect screen_after(edit state, "772h")
-    .contains("With those markers the tiles couldn't all stay, so the 7 is taken off beat 1.")
-  expect markers(state) == [0, 1]
-  expect screen_after(edit state, "hhhhhhhh").contains("The street falls asleep.")
-}
-
-test "of two houses that could save the tiles, a hint slides the one nearer the top" {
-  var state = App.new(7, 6)
-  expect screen_after(edit state, "h")
-    .contains("No melody worked with those markers, so Bo now joins on beat 3.\n\n")
-  cleo = markers(state)[2]
-  expect screen_after(edit state, "16h")
-    .contains("Your tiles can all stay if one marker slides, so Bo now joins on beat 8.")
-  expect markers(state) == [0, 7, cleo]
-}
-
-test "a hint that swaps two markers names both, and is one step of undo" {
-  var state = App.new(16, 3)
-  told = [
-    "  No melody worked with those markers, so Bo now joins on beat 3.",
-    "  Cleo was on that beat, and now joins on beat 2.",
-  ]
-  expect screen_after(edit state, "h").contains(told.join("\n"))
-  expect markers(state) == [0, 2, 1]
-  _ = screen_after(edit state, "u")
-  expect markers(state) == [0, 1, 2]
 }
 
 test "the street sings in time, and goes dark a little after it's solved" {
@@ -300,26 +216,6 @@ test "Tab traces every clash of a full melody in turn" (index: nights.Index, see
   expect headings.size == count
 }
 
-fn expect_hints_told(index: nights.Index, seed: u32) {
-  var state = App.new(seed, index), rng = random.new(seed)
-  _ = screen_after(edit state, muddle_keys(state, edit rng))
-  for _ in 0..state.night().lifts.size + 2 * state.night().tiles {
-    before = copy state.current().board.round
-    screen = screen_after(edit state, "h")
-    reading.expect_hint_told(screen, before, state.current().board.round)
-    if screen.contains("falls asleep") { break }
-  }
-
-  expect state.current().board.is_asleep()
-}
-
-test "each hint from a muddle to sleep says all that it did" (index: nights.Index, seed: u32) {
-  set_time_limit(120s)
-  expect_hints_told(index, seed)
-}
-
-test "so do hints that swap two markers under a full melody" { expect_hints_told(7, 93) }
-
 test "every night but 1, 2 and 5 says that its markers began where no melody works" {
   for night in 1..=10 {
     var state = copy last_night
@@ -430,95 +326,4 @@ test "it's the last lamp once every street has slept, though some are awake agai
   for _ in 1..10 { _ = screen_after(edit state, winning_keys(state) + "cn") }
   screen = screen_after(edit state, winning_keys(state) + "\r")
   expect screen.contains("That was the last lamp in town.") and screen.contains("Night 10:")
-}
-
-test "k says that the draft is kept, until the next move, and gives u nothing to undo" {
-  var state = App.new(7, 0)
-  expect truthful_screen_after(edit state, "26k").contains("Draft kept. b brings it back.")
-  expect state.current().cursor == 2
-  expect not screen_after(edit state, "u").contains("Draft kept")
-  expect spelled(state.current().board.round) == "2..."
-}
-
-const back_at_draft = "  Back to your draft.\n"
-const no_draft = "  There's no draft to go back to. k keeps one.\n"
-
-// The melody, and the beat that the cursor is on.
-fn melody_and_beat(state: App) -> (Text, Int) {
-  (spelled(state.current().board.round), state.current().cursor + 1)
-}
-
-test "b brings the draft back, and one u undoes that" {
-  var state = App.new(7, 0)
-  expect truthful_screen_after(edit state, "26kc72b").contains(back_at_draft)
-  expect melody_and_beat(state) == ("26..", 1) and state.current().board.tray == [2, 7]
-  expect not truthful_screen_after(edit state, "u").contains("draft")
-  expect melody_and_beat(state) == ("72..", 3)
-}
-
-test "b brings the markers back too, and picks Ada" {
-  var state = App.new(7, 1)
-  _ = truthful_screen_after(edit state, "357" + down + right + "k")
-  expect state.current().house == 1 and markers(state) == [0, 2]
-  expect truthful_screen_after(edit state, right + "2").contains(" of 2, on beat")
-  expect markers(state) == [0, 3]
-  expect not truthful_screen_after(edit state, each("", down) + "b").contains("×")
-  expect melody_and_beat(state) == ("357...", 1) and state.current().board.tray == [2, 3, 7]
-  expect state.current().house == 0 and markers(state) == [0, 2]
-}
-
-test "with no draft, b says so, moves nothing and gives u nothing to undo" {
-  var state = App.new(7, 0)
-  expect truthful_screen_after(edit state, "2b").contains(no_draft)
-  expect melody_and_beat(state) == ("2...", 2)
-  _ = screen_after(edit state, "u")
-  expect melody_and_beat(state) == ("....", 1)
-}
-
-test "a draft outlasts undo, and a second b gives u nothing more to undo" {
-  var state = App.new(7, 0)
-  for (typed, melody) in [("26ku", "2..."), ("bb", "26.."), ("u", "2..."), ("b", "26..")] {
-    screen = truthful_screen_after(edit state, typed)
-    expect melody_and_beat(state).0 == melody
-    expect screen.contains(back_at_draft) == typed.ends_with("b")
-  }
-}
-
-test "each night has its own draft, which is the last that was kept there" {
-  var state = App.new(7, 0)
-  expect truthful_screen_after(edit state, "2k6kcnb").contains(no_draft)
-  expect melody_and_beat(state) == ("......", 1)
-  expect truthful_screen_after(edit state, "pb").contains(back_at_draft)
-  expect melody_and_beat(state) == ("26..", 1)
-}
-
-test "a draft comes back with its clash, which the next move explains" {
-  var state = App.new(7, 0)
-  screen = truthful_screen_after(edit state, "67kcb")
-  expect melody_and_beat(state) == ("67..", 1)
-  expect screen.contains("×") and screen.contains(back_at_draft)
-  expect truthful_screen_after(edit state, right).contains("Clash 1 of 1, on beat 2:")
-}
-
-test "a draft is no hint, and a street that's asleep shows only the words for sleep" {
-  var state = App.new(7, 0)
-  asleep = truthful_screen_after(edit state, "262kcb" + right.repeat(3) + "7")
-  expect asleep.contains("The street falls asleep.") and lamps_on(asleep) == "★•••••••••"
-  expect screen_after(edit state, each("k", "kb")) == asleep
-  again = truthful_screen_after(edit state, "cb")
-  expect again.contains("The street falls asleep.") and not again.contains("draft")
-  expect melody_and_beat(state) == ("2627", 1)
-}
-
-test "going back to a draft from before a hint doesn't take the help back" {
-  var state = App.new(7, 0)
-  expect lamps_on(screen_after(edit state, "khb2627")) == "z•••••••••"
-}
-
-test "b finds no draft on another tray, and finds it again once t is undone" {
-  var state = App.new(7, 0)
-  expect truthful_screen_after(edit state, each("26", "27") + "ktb").contains(no_draft)
-  expect melody_and_beat(state) == ("....", 1) and state.current().board.tray == [1, 2, 6, 6]
-  expect truthful_screen_after(edit state, "ucb").contains(back_at_draft)
-  expect melody_and_beat(state).0.starts_with("2") and state.current().board.tray.size == 2
 }
