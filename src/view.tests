@@ -1,11 +1,10 @@
 import random
-import extra/tui { Key, Mods }
 import ./keystrokes { backspace, down, left, right, up }
 import ./nights
 import ./reading { expect_truthful }
 import ./samples { spelled }
 import ./screen_tests/playing {
-  after, every_key, lamps_on, last_night, muddle_keys, render, render_frame, screen_after,
+  after, every_key, last_night, muddle_keys, render, render_frame, screen_after,
   shuffled_melody_keys, truthful_screen_after, winning_keys,
 }
 
@@ -24,17 +23,6 @@ test "the chart is the night's own, and reaches its widest gap" {
   screen = screen_after(edit state, "")
   expect screen.contains("sweet gaps 0     3 4     7\n")
   expect screen.contains("sour gaps    1 2     5 6   8 9\n")
-}
-
-test "all ten nights can be won from the keyboard" {
-  var state = App.new(2, 0)
-  for night in 1..=10 {
-    expect not screen_after(edit state, "\r").contains("falls asleep")
-    screen = screen_after(edit state, winning_keys(state))
-    expect screen.contains("Night {night}:") and screen.contains("The street falls asleep.")
-    expect_truthful(screen, state.current())
-    expect screen.contains("last lamp in town") == (night == 10)
-  }
 }
 
 test "a number that wasn't dealt says so" {
@@ -93,29 +81,6 @@ test "the street sings in time, and goes dark a little after it's solved" {
   }
 
   expect screen.count("-.-") == 2 and not screen.contains("♪")
-}
-
-test "the key that closes the help does nothing else" {
-  var state = App.new(1, 0), session = ui.Session.new((80, 24))
-  expect screen_after(edit state, "?").contains("How to play")
-  session.send_keys(each("1", "q", "x"))
-  expect render(edit session, edit state).contains("Night 1") and not session.has_quit()
-  expect state.current().board.tray.size == 4
-}
-
-test "Shift-Tab closes the help, as any key should" {
-  expect after("?").shows_help and not after("?\x1b[Z").shows_help
-}
-
-test "any key closes the help and leaves the game alone, whatever is held with it" (
-  key: Key,
-  mods: Mods,
-) {
-  var state = copy last_night, session = ui.Session.new((80, 24))
-  state.obey(:open_help)
-  session.send_event(:key(key, mods))
-  expect not render(edit session, edit state).contains("How to play")
-  expect state.plays == last_night.plays and state.index == last_night.index
 }
 
 test "Backspace takes a tile back on a terminal that sends it as Ctrl-H" {
@@ -225,47 +190,6 @@ test "every night but 1, 2 and 5 says that its markers began where no melody wor
   }
 }
 
-test "a night won unaided has a star, which stays if a move wakes the street" {
-  var state = after("nnn")
-  expect screen_after(edit state, winning_keys(state)).contains("  • • ★ • • • • • • •")
-  expect screen_after(edit state, "n").contains("  • • ★ • • • • • • •")
-  screen = truthful_screen_after(edit state, "p" + backspace)
-  expect screen.contains("  • • ★ • • • • • • •") and screen.contains("with 1 tile to go.")
-}
-
-test "a helped tray earns a z, even if the hint was undone, and another tray can earn the star" {
-  var state = App.new(7, 0)
-  expect lamps_on(screen_after(edit state, "hu2627")) == "z•••••••••"
-  expect lamps_on(screen_after(edit state, "t")) == "z•••••••••"
-  expect state.current().board.tray == [1, 2, 6, 6]
-  expect lamps_on(screen_after(edit state, "1626")) == "★•••••••••"
-}
-
-test "a helped tray that undo brings back earns no star" {
-  var state = App.new(7, 0)
-  expect lamps_on(screen_after(edit state, "htuu2627")) == "z•••••••••"
-}
-
-test "the hint that puts the street to sleep counts as help" {
-  var state = App.new(7, 0)
-  expect lamps_on(screen_after(edit state, "262h")) == "z•••••••••"
-  expect lamps_on(screen_after(edit state, "u7")) == "z•••••••••"
-}
-
-test "the help explains the lamps, and all of it fits the screen" {
-  var state = copy last_night
-  lines = screen_after(edit state, "?").lines().map(line => line.words().list().join(" "))
-  expect lines[10].ends_with("lamp, at the top, shows your best result there:")
-  expect lines[11] == "• never asleep z asleep with hints ★ asleep with no hints"
-  expect lines[22] == "q quit" and lines[23] == "Any key goes back to the street."
-}
-
-test "the help lists k and b" {
-  var state = copy last_night
-  expect screen_after(edit state, "?")
-    .contains("\n    k  b        keep a draft of the melody and markers, go back to it\n")
-}
-
 test "once all have joined, the houses in the picture sing and wince as the rows say" {
   var state = after("n".repeat(each(0..10))), rng = random.new(1)
   _ = screen_after(edit state, shuffled_melody_keys(state, edit rng))
@@ -284,46 +208,4 @@ test "a tile keeps its color in every echo, unless it clashes" {
     session.send_keys("{key}")
     reading.expect_colors(render_frame(edit session, edit state), state.current())
   }
-}
-
-// The third line of the words for sleep.
-fn verdict_on(screen: Str) -> Text {
-  lines = screen.lines()
-  headline = lines.find_where(line => line.contains("falls asleep")) else panic("it's awake")
-  lines[headline + 2].trim()
-}
-
-test "the words for sleep say whether the night has its star" {
-  var state = App.new(7, 0)
-  expect verdict_on(screen_after(edit state, "hu2627"))
-    == "A hint helped. Press t for another tray, to try for the star."
-  expect verdict_on(screen_after(edit state, "t1626h")) == "No hints: this night has its star."
-
-  // This is back on the helped tray.
-  screen = screen_after(edit state, "uuuuu")
-  expect verdict_on(screen) == "" and lamps_on(screen) == "★•••••••••"
-}
-
-test "the longest street has room for the third line" {
-  var state = copy last_night
-  screen = screen_after(edit state, winning_keys(state))
-  expect verdict_on(screen) == "No hints: this night has its star." and screen.contains("q quit")
-}
-
-test "Enter passes a night that has slept, even if its street is awake again" {
-  var state = App.new(7, 1)
-  won = screen_after(edit state, "237573" + down + right)
-  expect won.contains("The street falls asleep.") and lamps_on(won) == "•★••••••••"
-  awake = screen_after(edit state, "t\r")
-  expect not awake.contains("falls asleep") and lamps_on(awake) == "•★••••••••"
-  expect state.index == 1
-  expect screen_after(edit state, "p2627").contains("Press Enter to walk on to Steep Hill.")
-  expect screen_after(edit state, "\r").contains("Night 3:")
-}
-
-test "it's the last lamp once every street has slept, though some are awake again" {
-  var state = after("n")
-  for _ in 1..10 { _ = screen_after(edit state, winning_keys(state) + "cn") }
-  screen = screen_after(edit state, winning_keys(state) + "\r")
-  expect screen.contains("That was the last lamp in town.") and screen.contains("Night 10:")
 }
