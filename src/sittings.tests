@@ -1,53 +1,16 @@
-// These tests run the real main for one sitting after another, each on a terminal of its own, on
-// one simulated machine.
+// These tests play one sitting after another, on one simulated machine.
 import bytes
 import file_details
 import io
-import extra/tui
 import server/scenarios { HostProcess, becomes_true, main_host, read_file_bytes, write_file }
 import ./app { App }
-import ./keystrokes { down, right }
-import ./main
-import ./meddling
 import ./save_file
+import ./sitting_tests/machine {
+  before_drafts, cp, leave_screen, on_a_machine, play, play_into_night_2, press, quit_after,
+  quit_unsaved, screen_of, start, start_dealt, warning, warns,
+}
 
-const leave_screen = "\x1b[?1049l"
 const home_save = "/here/.a-round-down-the-street"
-
-fn on_a_machine(scene: fn()) {
-  scenarios.run(main.main, autostart: false, settings: ["HOME=/here"], scene)
-}
-
-// The rows of the screen, with each run of spaces as one.
-fn screen_of(game: HostProcess) -> Text {
-  var pane = tui.Pane.new(80, 24, 0)
-  _ = pane.push(game.terminal_output().bytes)
-  pane.frame(0).text().lines().map(line => line.words().list().join(" ")).join("\n")
-}
-
-// Types the keys, and waits for the screen to show all these texts.
-fn press(game: HostProcess, keys: Str, expected: [Text]) {
-  game.type_text(keys)
-  _ = becomes_true(1s, () => expected.all(text => screen_of(game).contains(text)))
-  for text in expected { expect screen_of(game).contains(text) }
-}
-
-fn start(arguments: Str) -> HostProcess {
-  game = scenarios.start_command(arguments, has_terminal: true)
-  press(game, "", ["Night"])
-  game
-}
-
-fn quit_after(game: HostProcess, keys: Str) {
-  game.type_text(keys + "q")
-  expect game.wait_for_exit(1s) == 0
-}
-
-fn play_into_night_2() {
-  game = start("--seed 7 --save S")
-  press(game, "2627", ["★ • • • • • • • • •", "No hints: this night has its star."])
-  quit_after(game, "\r357" + down + right)
-}
 
 test "I come back to the night that I left, with its board, lamps and undo" with scenarios {
   on_a_machine(() => {
@@ -59,9 +22,6 @@ test "I come back to the night that I left, with its board, lamps and undo" with
     press(game, "u", ["> Ada 3 5 [ · ] · · ·"])
   })
 }
-
-// The last program without drafts wrote this, given the keys of `play_into_night_2`.
-const before_drafts: [u8] = embed "before_drafts.save"
 
 test "a save from before there were drafts still opens, and can be saved with one" with scenarios {
   on_a_machine(() => {
@@ -237,8 +197,6 @@ test "a game that's killed outright has saved all but the last second" with scen
   })
 }
 
-const warning = "\nYour progress isn't being saved."
-
 test "while saves fail, play goes on under a warning, until a change is saved" with scenarios {
   on_a_machine(() => {
     game = start("--seed 7 --save S")
@@ -295,13 +253,9 @@ test "of two games that start at once on a new save, just one plays" with scenar
   })
 }
 
-// Dealing is slow in a test build, and the next test runs once for each fault.
-const dealt = App.new(7, 0)
-
 test "whatever fails during play, the save opens on a board that I had" with scenarios {
   on_a_machine(() => {
-    main_host().run_function(() => save_file.create("S", bytes.encode(dealt.saved())))
-    quit_after(start("--save S"), "2")
+    quit_after(start_dealt(), "2")
     simulate(() => {
       game = scenarios.start_command("--save S", has_terminal: true)
       game.type_text("6")
@@ -313,26 +267,6 @@ test "whatever fails during play, the save opens on a board that I had" with sce
     screen = screen_of(start("--save S"))
     expect ["Ada 2 [ · ]", "Ada 2 6 [ · ]", "Ada 2 6 2 [ · ]"].any(row => screen.contains(row))
   })
-}
-
-// Types the keys, and gives the game a second to save them.
-fn play(game: HostProcess, keys: Str) {
-  game.type_text(keys)
-  scenarios.wait(1s)
-}
-
-fn warns(game: HostProcess) -> Bool { screen_of(game).ends_with(warning) }
-
-fn cp(from: Path, to: Path) {
-  main_host().run_function(() => meddling.copy_over(to, io.read(from)))
-}
-
-// Quits, and expects this line to be all that's printed once the screen has been left.
-fn quit_unsaved(game: HostProcess, path: Str, reason: Str) {
-  game.type_text("q")
-  expect game.wait_for_exit(1s) == 1
-  (_, printed) = game.terminal_output().cut_text(leave_screen)
-  expect printed?.trim() == "round: your progress couldn't be saved in {path}: {reason}."
 }
 
 test "another game's save that I copy over mine is left alone" with scenarios {
@@ -404,13 +338,8 @@ test "saving resumes once the save's folder is restored from a copy" with scenar
   })
 }
 
-// Starts seed 7's game in S, without dealing it again.
-fn start_dealt() -> HostProcess {
-  main_host().run_function(() => save_file.create("S", bytes.encode(dealt.saved())))
-  start("--save S")
-}
-
 type Millis = Int where 0 <= it <= 300
+
 type Mishap = nothing | slow_disk | full_for_a_while | deleted
 
 table Exit  | key: Str {
