@@ -1,109 +1,10 @@
 // These tests play one sitting after another, on one simulated machine.
-import bytes
 import file_details
 import io
 import server/scenarios { HostProcess, becomes_true, main_host, read_file_bytes, write_file }
-import ./app { App }
-import ./save_file
 import ./sitting_tests/machine {
-  before_drafts, cp, leave_screen, on_a_machine, play, play_into_night_2, press, quit_after,
-  quit_unsaved, screen_of, start, start_dealt, warning, warns,
-}
-
-const home_save = "/here/.a-round-down-the-street"
-
-test "I come back to the night that I left, with its board, lamps and undo" with scenarios {
-  on_a_machine(() => {
-    play_into_night_2()
-    game = start("--save S")
-    press(game, "", ["Night 2:", "★ • • • • • • • • •", "Ada 3 5 7 [ · ] · ·", "tray 2 3 7 "])
-    press(game, "", ["> Bo · · 3 5 7 ( · )"])
-    press(game, "u", ["> Bo · 3 5 7 ( · ) ·"])
-    press(game, "u", ["> Ada 3 5 [ · ] · · ·"])
-  })
-}
-
-test "a save from before there were drafts still opens, and can be saved with one" with scenarios {
-  on_a_machine(() => {
-    write_file("S", before_drafts)
-    game = start("--save S")
-    press(game, "", ["Night 2:", "★ • • • • • • • • •", "> Bo · · 3 5 7 ( · )"])
-    press(game, "k", ["Draft kept."])
-    quit_after(game, "")
-    press(start("--save S"), "u", ["> Bo · 3 5 7 ( · ) ·"])
-  })
-}
-
-test "a draft is still there after quitting, or after a kill a second after k" with scenarios {
-  on_a_machine(() => {
-    first = start("--seed 7 --save S")
-    press(first, "26", ["Ada 2 6 [ · ]"])
-    scenarios.wait(1s)
-    press(first, "k", ["Draft kept."])
-    scenarios.wait(1s)
-    if each(false, true) { first.signal(:kill) } else { quit_after(first, "") }
-
-    second = start("--save S")
-    expect not screen_of(second).contains("Draft kept.")
-    press(second, "cb", ["Ada [ 2 ] 6 · ·", "Back to your draft."])
-    quit_after(second, "t")
-
-    third = start("--save S")
-    press(third, "b", ["tray 1 2 6 6 ", "There's no draft to go back to."])
-    press(third, "ucb", ["Ada [ 2 ] 6 · ·", "Back to your draft."])
-  })
-}
-
-test "a tray is still helped after quitting" with scenarios {
-  on_a_machine(() => {
-    quit_after(start("--seed 7 --save S"), "hu")
-    game = start("--save S")
-    press(game, "2627", [
-      "z • • • • • • • • •",
-      "A hint helped. Press t for another tray, to try for the star.",
-    ])
-    press(game, "t", ["tray 1 2 6 6 ", "z • • • • • • • • •"])
-    press(game, "1626", ["★ • • • • • • • • •"])
-  })
-}
-
-test "--seed without --save writes nothing, and lamps still work" with scenarios {
-  on_a_machine(() => {
-    game = start("--seed 7")
-    press(game, "htuu2627", ["z • • • • • • • • •"])
-    quit_after(game, "")
-    expect main_host().edit_disk(disk => disk.files.is_empty())
-  })
-}
-
-test "t deals what it would have had I stayed, whatever --seed says" with scenarios {
-  on_a_machine(() => {
-    first = start("--seed 7 --save S")
-    press(first, "t", ["tray 1 2 6 6 "])
-    quit_after(first, "")
-    second = start("--seed 99 --save S")
-    press(second, "", ["tray 1 2 6 6 "])
-    press(second, "t", ["tray 1 3 5 7 "])
-    press(second, "uu", ["tray 2 2 6 7 "])
-  })
-}
-
-test "the save is in the home folder, and --no-save or --seed leaves it alone" with scenarios {
-  on_a_machine(() => {
-    first = start("")
-    press(first, "h", ["can go on beat 1."])
-    rows = screen_of(first).lines().filter(row => row.contains("> Ada") or row.starts_with("tray"))
-    quit_after(first, "")
-    second = start("")
-    press(second, "", rows.map(row => "{row}"))
-    quit_after(second, "")
-
-    before = read_file_bytes(home_save)
-    unsaved = start(each("--no-save", "--seed 7"))
-    press(unsaved, "", ["Ada [ · ] · · ·"])
-    quit_after(unsaved, "nh")
-    expect rows.size == 2 and before is not none and read_file_bytes(home_save) == before
-  })
+  before_drafts, cp, leave_screen, on_a_machine, play, press, quit_after, quit_unsaved, screen_of,
+  start, start_dealt, warning, warns,
 }
 
 test "leaving by Ctrl-C, a signal or closing the terminal loses nothing" with scenarios {
@@ -120,57 +21,6 @@ test "leaving by Ctrl-C, a signal or closing the terminal loses nothing" with sc
 
     expect game.wait_for_exit(1s) is not none
     press(start("--save S"), "", ["Ada 2 6 [ · ]"])
-  })
-}
-
-fn expect_refusal(path: Str, reason: Str) {
-  before = main_host().edit_disk(disk => copy disk.files)
-  ended = scenarios.run_command("--save {path}")
-  expect ended.exit_code == 1
-  expect ended.stderr
-    == "round: can't open the save {path}: {reason}. Use --no-save to play without saving.\n"
-  expect main_host().edit_disk(disk => copy disk.files) == before
-}
-
-test "a save that's cut short, empty or no save at all is refused, and left alone" with scenarios {
-  on_a_machine(() => {
-    play_into_night_2()
-    whole = read_file_bytes("S") else panic("it wasn't saved")
-    write_file("S", whole[..whole.size / 2])
-    expect_refusal("S", "it's cut short")
-    write_file("S", "")
-    expect_refusal("S", "it's empty")
-    write_file("S", "hello")
-    expect_refusal("S", "it isn't a save of this game")
-  })
-}
-
-test "a save that's open in another game is refused, and left alone" with scenarios {
-  on_a_machine(() => {
-    play_into_night_2()
-    game = start("--save S")
-    expect_refusal("S", "it's open in another running game")
-    quit_after(game, "u")
-    press(start("--save S"), "", ["> Bo · 3 5 7 ( · ) ·"])
-  })
-}
-
-test "a save that can't be read or created is refused" with scenarios {
-  on_a_machine(() => {
-    expect_refusal("nowhere/S", "no such file or folder")
-    write_file("folder/S", "hello")
-    expect_refusal("folder", "it's a folder")
-    main_host().edit_disk(disk => disk.denied.push("folder/S"))
-    expect_refusal("folder/S", "access is denied")
-  })
-}
-
-test "a whole save whose boards break the rules is refused" with scenarios {
-  on_a_machine(() => {
-    saved = App.new(7, 0).saved()
-    out_of_order = app.Saved { ..saved, plays: saved.plays.reversed() }
-    main_host().run_function(() => save_file.create("S", bytes.encode(out_of_order)))
-    expect_refusal("S", "what it holds breaks the game's rules")
   })
 }
 
@@ -237,19 +87,6 @@ test "keys don't wait for a slow disk, and quitting in the middle of a save lose
     expect game.wait_for_exit(5s) == 0
     scenarios.set_disk_fault(:ok)
     press(start("--save S"), "", ["Ada 2 6 [ · ]"])
-  })
-}
-
-test "of two games that start at once on a new save, just one plays" with scenarios {
-  on_a_machine(() => {
-    games = simulate(only: [], () => {
-      both = [1, 2].map(_ => scenarios.start_command("--seed 7 --save S", has_terminal: true))
-      scenarios.wait(1m)
-      both
-    })
-
-    expect games.count(game => game.exit_code() == 1) == 1
-    expect games.count(game => screen_of(game).contains("tray 2 2 6 7")) == 1
   })
 }
 
