@@ -1,124 +1,23 @@
 #!/usr/bin/env python3
-"""Plays the built program, $PROGRAM, on a real disk: kills, a closed terminal and 5,000 changes."""
-import codecs
-import fcntl
+"""Checks what only the built program can show of saving: real disks, signals, shells and speed.
+
+Every function whose name begins with check_ is run, in an empty folder of its own.
+"""
 import os
-import pty
-import re
 import resource
-import select
 import signal
-import struct
 import subprocess
-import termios
 import time
 
-KEYS = "? help q quit"
+from game import KEYS, Game
+
 WARNING = "Your progress isn't being saved."
-PIECE = re.compile(r"\x1b\[([^@-~]*)([@-~])|([^\x1b])", re.S)
 
 # A shell with job control. If the game stops, it says so on the top row, and Enter runs fg.
 SHELL = ["sh", "-mc", r'"$@"; printf "\033[HThe shell is back."; read line; fg', "sh"]
 
 # File modes bind root only once it has given these up.
 BOUND = ["setpriv", "--bounding-set=-dac_override,-dac_read_search"] if os.geteuid() == 0 else []
-
-
-class Game:
-    def __init__(self, *arguments, under=(), stderr=None):
-        self.keyboard, terminal = pty.openpty()
-        fcntl.ioctl(terminal, termios.TIOCSWINSZ, struct.pack("4H", 24, 80, 0, 0))
-        self.process = subprocess.Popen(
-            [*under, os.environ["PROGRAM"], *arguments],
-            stdin=terminal,
-            stdout=terminal,
-            stderr=stderr or terminal,
-            # The home folder is the script's own, so a player's save is out of reach.
-            env={"HOME": os.getcwd(), "TERM": "xterm", "LANG": "C.UTF-8"},
-            start_new_session=True,
-            preexec_fn=lambda: fcntl.ioctl(0, termios.TIOCSCTTY, 0),
-        )
-        self.terminal_name = os.ttyname(terminal)
-        os.close(terminal)
-        self.cells, self.row, self.column, self.unread = {}, 0, 0, ""
-        self.decoder = codecs.getincrementaldecoder("utf-8")()
-        self.press("", KEYS)
-
-    def draw(self):
-        self.unread += self.decoder.decode(os.read(self.keyboard, 65536))
-        at = 0
-        while piece := PIECE.match(self.unread, at):
-            numbers, command, char = piece.groups()
-            at = piece.end()
-            if command == "H":
-                row, _, column = numbers.partition(";")
-                self.row, self.column = int(row or 1) - 1, int(column or 1) - 1
-            elif command == "K":
-                self.cells.update({(self.row, column): " " for column in range(self.column, 80)})
-            elif char:
-                self.cells[self.row, self.column] = char
-                self.column += 1
-        self.unread = self.unread[at:]
-
-    def screen(self):
-        rows = ("".join(self.cells.get((row, at), " ") for at in range(80)) for row in range(24))
-        return "\n".join(" ".join(row.split()) for row in rows)
-
-    def press(self, keys, expected):
-        os.write(self.keyboard, keys.encode())
-        deadline = time.monotonic() + 30
-        while expected not in self.screen():
-            assert time.monotonic() < deadline, f"no {expected!r} in\n{self.screen()}"
-            if select.select([self.keyboard], [], [], 1)[0]:
-                self.draw()
-
-    def watch(self, seconds):
-        deadline = time.monotonic() + seconds
-        while (left := deadline - time.monotonic()) > 0:
-            if select.select([self.keyboard], [], [], left)[0]:
-                self.draw()
-
-    def end(self):
-        try:
-            while select.select([self.keyboard], [], [], 30)[0] and os.read(self.keyboard, 65536):
-                pass
-        except OSError:
-            pass  # On Linux, this is how a read says that the program has closed the terminal.
-        os.close(self.keyboard)
-        return self.process.wait(30)
-
-    def quit(self):
-        os.write(self.keyboard, b"q")
-        return self.end()
-
-    def kill(self):
-        self.process.kill()
-        self.end()
-
-    def hang_up(self):
-        os.close(self.keyboard)
-        assert self.process.wait(30) == -signal.SIGHUP
-
-    def terminate(self):
-        self.process.terminate()
-        assert self.end() == -signal.SIGTERM
-
-    def interrupt(self):
-        self.process.send_signal(signal.SIGINT)
-        assert self.end() == -signal.SIGINT
-
-    def kill_after_a_second(self):
-        self.watch(1)
-        self.kill()
-
-    def terminate_while_stalled(self):
-        """The terminal takes no more output, as on a connection that has hung."""
-        terminal = os.open(self.terminal_name, os.O_RDWR | os.O_NOCTTY)
-        termios.tcflow(terminal, termios.TCOOFF)
-        os.close(terminal)
-        self.process.terminate()
-        time.sleep(2)
-        self.kill()
 
 
 def expect_saved(path, expected):
@@ -133,12 +32,12 @@ def seconds_for(work):
     return time.monotonic() - began
 
 
-def the_save_is_in_the_home_folder():
+def check_the_save_is_in_the_home_folder():
     assert Game().quit() == 0
     assert os.listdir() == [".a-round-down-the-street"]
 
 
-def closing_the_terminal_or_sigterm_loses_nothing():
+def check_closing_the_terminal_or_sigterm_loses_nothing():
     game = Game("--seed", "7", "--save", "left")
     game.press("26", "Ada 2 6 [")
     game.hang_up()
@@ -166,7 +65,7 @@ def expect_star_kept(waiting, leave):
     os.remove("star")
 
 
-def leaving_keeps_what_was_shown_while_keys_wait():
+def check_leaving_keeps_what_was_shown_while_keys_wait():
     for leave in (
         Game.hang_up,
         Game.terminate,
@@ -178,7 +77,7 @@ def leaving_keeps_what_was_shown_while_keys_wait():
             expect_star_kept(waiting, leave)
 
 
-def no_run_of_keys_keeps_a_signal_waiting():
+def check_no_run_of_keys_keeps_a_signal_waiting():
     """The game has five seconds to stop, so the keys mustn't use them up."""
     for options in ["--save", "runs"], ["--no-save"]:
         for keys in "t", "hc", "3\x7f", "1234567 \tcuhkbtnp?x\r":
@@ -188,7 +87,7 @@ def no_run_of_keys_keeps_a_signal_waiting():
             assert seconds_for(game.terminate) < 2, f"held up by {keys!r} with {options}"
 
 
-def a_kill_loses_a_second_at_most_even_while_keys_pile_up():
+def check_a_kill_loses_a_second_at_most_even_while_keys_pile_up():
     game = Game("--seed", "7", "--save", "killed")
     game.press("26p" + "t" * 500, "Night 10")
     game.watch(1)
@@ -198,7 +97,7 @@ def a_kill_loses_a_second_at_most_even_while_keys_pile_up():
     assert game.quit() == 0
 
 
-def a_game_stopped_by_ctrl_z_has_saved_its_moves():
+def check_a_game_stopped_by_ctrl_z_has_saved_its_moves():
     game = Game("--seed", "7", "--save", "stopped", under=SHELL)
     job = os.tcgetpgrp(game.keyboard)
     game.watch(0.5)
@@ -211,7 +110,7 @@ def a_game_stopped_by_ctrl_z_has_saved_its_moves():
     expect_saved("stopped", "Ada 2 6 [")
 
 
-def a_stopped_game_keeps_its_save_and_resumes_even_if_saving_failed():
+def check_a_stopped_game_keeps_its_save_and_resumes_even_if_saving_failed():
     os.mkdir("held")
     game = Game("--seed", "7", "--save", "held/S", under=SHELL)
     os.rename("held", "moved")
@@ -225,7 +124,7 @@ def a_stopped_game_keeps_its_save_and_resumes_even_if_saving_failed():
     expect_saved("held/S", "Ada 2 6 [")
 
 
-def a_second_game_is_refused_while_the_first_saves():
+def check_a_second_game_is_refused_while_the_first_saves():
     game = Game("--seed", "7", "--save", "busy")
     os.symlink("busy", "link")
     second = subprocess.Popen([os.environ["PROGRAM"], "--save", "link"], stderr=subprocess.PIPE)
@@ -238,7 +137,7 @@ def a_second_game_is_refused_while_the_first_saves():
     assert os.path.islink("link")
 
 
-def play_goes_on_while_the_save_is_out_of_reach():
+def check_play_goes_on_while_the_save_is_out_of_reach():
     os.mkdir("folder")
     game = Game("--seed", "7", "--save", "folder/S")
     os.rename("folder", "away")
@@ -254,7 +153,7 @@ def play_goes_on_while_the_save_is_out_of_reach():
     expect_saved("folder/S", "Ada 2 6 [")
 
 
-def a_save_opens_whatever_its_mode_with_no_word_for_a_programmer():
+def check_a_save_opens_whatever_its_mode_with_no_word_for_a_programmer():
     assert Game("--seed", "7", "--save", "R").quit() == 0
     unsaved = (1, b"round: your progress couldn't be saved in R: access is denied.\n")
     for at_first in 0o444, 0o400, 0o644:
@@ -266,7 +165,7 @@ def a_save_opens_whatever_its_mode_with_no_word_for_a_programmer():
             assert (game.quit(), game.process.stderr.read()) == expected
 
 
-def five_thousand_changes_are_quick_and_all_kept():
+def check_five_thousand_changes_are_quick_and_all_kept():
     game = Game("--seed", "1", "--night", "10", "--save", "long")
     for _ in range(10):
         game.press("3\x7f" * 250 + "?", "How to play")
@@ -298,14 +197,13 @@ def five_thousand_changes_are_quick_and_all_kept():
     assert game.quit() == 0
 
 
-the_save_is_in_the_home_folder()
-closing_the_terminal_or_sigterm_loses_nothing()
-leaving_keeps_what_was_shown_while_keys_wait()
-no_run_of_keys_keeps_a_signal_waiting()
-a_kill_loses_a_second_at_most_even_while_keys_pile_up()
-a_game_stopped_by_ctrl_z_has_saved_its_moves()
-a_stopped_game_keeps_its_save_and_resumes_even_if_saving_failed()
-a_second_game_is_refused_while_the_first_saves()
-play_goes_on_while_the_save_is_out_of_reach()
-a_save_opens_whatever_its_mode_with_no_word_for_a_programmer()
-five_thousand_changes_are_quick_and_all_kept()
+def main():
+    top = os.getcwd()
+    for name, check in list(globals().items()):
+        if name.startswith("check_"):
+            os.mkdir(os.path.join(top, name))
+            os.chdir(os.path.join(top, name))
+            check()
+
+
+main()
