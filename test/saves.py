@@ -20,9 +20,11 @@ SHELL = ["sh", "-mc", r'"$@"; printf "\033[HThe shell is back."; read line; fg',
 BOUND = ["setpriv", "--bounding-set=-dac_override,-dac_read_search"] if os.geteuid() == 0 else []
 
 
-def expect_saved(path, expected):
-    game = Game("--save", path)
-    game.press("", expected)
+def expect_saved(path, *expected, night=None):
+    """Opens the save, and expects its first screen to show all these texts."""
+    game = Game("--save", path, *(["--night", str(night)] if night else []))
+    for text in expected:
+        assert text in game.screen(), f"no {text!r} from {path} in\n{game.screen()}"
     assert game.quit() == 0
 
 
@@ -32,9 +34,28 @@ def seconds_for(work):
     return time.monotonic() - began
 
 
+# Opening a save
+
+
 def check_the_save_is_in_the_home_folder():
     assert Game().quit() == 0
     assert os.listdir() == [".a-round-down-the-street"]
+
+
+def check_a_second_game_is_refused_while_the_first_saves():
+    game = Game("--seed", "7", "--save", "busy")
+    os.symlink("busy", "link")
+    second = subprocess.Popen([os.environ["PROGRAM"], "--save", "link"], stderr=subprocess.PIPE)
+    while second.poll() is None:
+        os.write(game.keyboard, b"n")
+        game.watch(0.05)
+    assert second.returncode == 1 and b"another running game" in second.stderr.read()
+    assert game.quit() == 0
+    expect_saved("link", "Night")
+    assert os.path.islink("link")
+
+
+# Leaving, or being killed
 
 
 def check_closing_the_terminal_or_sigterm_loses_nothing():
@@ -50,7 +71,8 @@ def check_closing_the_terminal_or_sigterm_loses_nothing():
 
 def expect_star_kept(waiting, leave):
     """Wins a star just after a save, sends the keys that are to be waiting, and leaves."""
-    game = Game("--seed", "7", "--save", "star")
+    path = f"{leave.__name__}-behind-{len(waiting)}-keys"
+    game = Game("--seed", "7", "--save", path)
     game.watch(0.5)
     game.press("262", "Ada 2 6 2 [")
     game.watch(0.02)
@@ -58,11 +80,7 @@ def expect_star_kept(waiting, leave):
     os.write(game.keyboard, waiting.encode())
     time.sleep(0.01)
     leave(game)
-
-    game = Game("--save", "star", "--night", "1")
-    assert "Ada [ 2 ] 6 2 7" in game.screen() and "★" in game.screen(), f"lost by {leave.__name__}"
-    assert game.quit() == 0
-    os.remove("star")
+    expect_saved(path, "Ada [ 2 ] 6 2 7", "★", night=1)
 
 
 def check_leaving_keeps_what_was_shown_while_keys_wait():
@@ -92,9 +110,10 @@ def check_a_kill_loses_a_second_at_most_even_while_keys_pile_up():
     game.press("26p" + "t" * 500, "Night 10")
     game.watch(1)
     game.kill()
-    game = Game("--save", "killed", "--night", "1")
-    game.press("", "Ada 2 6 [")
-    assert game.quit() == 0
+    expect_saved("killed", "Ada 2 6 [", night=1)
+
+
+# Ctrl-Z
 
 
 def check_a_game_stopped_by_ctrl_z_has_saved_its_moves():
@@ -124,17 +143,7 @@ def check_a_stopped_game_keeps_its_save_and_resumes_even_if_saving_failed():
     expect_saved("held/S", "Ada 2 6 [")
 
 
-def check_a_second_game_is_refused_while_the_first_saves():
-    game = Game("--seed", "7", "--save", "busy")
-    os.symlink("busy", "link")
-    second = subprocess.Popen([os.environ["PROGRAM"], "--save", "link"], stderr=subprocess.PIPE)
-    while second.poll() is None:
-        os.write(game.keyboard, b"n")
-        game.watch(0.05)
-    assert second.returncode == 1 and b"another running game" in second.stderr.read()
-    assert game.quit() == 0
-    expect_saved("link", "Night")
-    assert os.path.islink("link")
+# Saves that fail
 
 
 def check_play_goes_on_while_the_save_is_out_of_reach():
@@ -165,12 +174,24 @@ def check_a_save_opens_whatever_its_mode_with_no_word_for_a_programmer():
             assert (game.quit(), game.process.stderr.read()) == expected
 
 
-def check_five_thousand_changes_are_quick_and_all_kept():
-    game = Game("--seed", "1", "--night", "10", "--save", "long")
+# A long game
+
+
+def press_many(game, keys):
+    """The help opens only once all the keys before it have been taken."""
+    game.press(keys + "?", "How to play")
+    game.press("x", KEYS)
+
+
+def save_five_thousand_changes(path):
+    game = Game("--seed", "1", "--night", "10", "--save", path)
     for _ in range(10):
-        game.press("3\x7f" * 250 + "?", "How to play")
-        game.press("x", KEYS)
+        press_many(game, "3\x7f" * 250)
     assert game.quit() == 0
+
+
+def check_five_thousand_changes_leave_the_game_quick():
+    save_five_thousand_changes("long")
 
     # Other scripts run beside this one, so it goes by the middle time of five.
     starts, lays, drafts = [], [], []
@@ -187,12 +208,14 @@ def check_five_thousand_changes_are_quick_and_all_kept():
     print(f"k or b took at most {max(drafts):.3f} s")
     assert sorted(starts)[2] < 1 and sorted(lays)[2] < 0.1 and sorted(drafts)[7] < 0.1
 
+
+def check_five_thousand_changes_can_all_be_undone():
+    save_five_thousand_changes("long")
     game = Game("--save", "long")
     for _ in range(9):
-        game.press("u" * 500 + "?", "How to play")
-        game.press("x", KEYS)
-    game.press("u" * 499 + "?", "How to play")
-    game.press("x", "Ada 3 [")
+        press_many(game, "u" * 500)
+    press_many(game, "u" * 499)
+    game.press("", "Ada 3 [")
     game.press("u", "Ada [ · ]")
     assert game.quit() == 0
 
