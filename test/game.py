@@ -16,16 +16,17 @@ PIECE = re.compile(r"\x1b\[([^@-~]*)([@-~])|([^\x1b])", re.S)
 
 
 class Game:
-    def __init__(self, *arguments, under=(), stderr=None):
+    def __init__(self, *arguments, under=(), stderr=None, has_home=True):
         self.keyboard, terminal = pty.openpty()
         fcntl.ioctl(terminal, termios.TIOCSWINSZ, struct.pack("4H", 24, 80, 0, 0))
+        # The home folder is the script's own, so a player's save is out of reach.
+        home = {"HOME": os.getcwd()} if has_home else {}
         self.process = subprocess.Popen(
             [*under, os.environ["PROGRAM"], *arguments],
             stdin=terminal,
             stdout=terminal,
             stderr=stderr or terminal,
-            # The home folder is the script's own, so a player's save is out of reach.
-            env={"HOME": os.getcwd(), "TERM": "xterm", "LANG": "C.UTF-8"},
+            env={**home, "TERM": "xterm", "LANG": "C.UTF-8"},
             start_new_session=True,
             preexec_fn=lambda: fcntl.ioctl(0, termios.TIOCSCTTY, 0),
         )
@@ -55,6 +56,9 @@ class Game:
         rows = ("".join(self.cells.get((row, at), " ") for at in range(80)) for row in range(24))
         return "\n".join(" ".join(row.split()) for row in rows)
 
+    def forget_screen(self):
+        self.cells = {}
+
     def press(self, keys, expected):
         os.write(self.keyboard, keys.encode())
         deadline = time.monotonic() + 30
@@ -81,6 +85,10 @@ class Game:
     def quit(self):
         os.write(self.keyboard, b"q")
         return self.end()
+
+    def press_ctrl_c(self):
+        os.write(self.keyboard, b"\x03")
+        assert self.end() == 130
 
     def kill(self):
         self.process.kill()

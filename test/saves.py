@@ -8,10 +8,12 @@ import resource
 import signal
 import subprocess
 import time
+from pathlib import Path
 
 from game import KEYS, Game
 
 WARNING = "Your progress isn't being saved."
+DENIED = b"round: your progress couldn't be saved in R: access is denied.\n"
 
 # A shell with job control. If the game stops, it says so on the top row, and Enter runs fg.
 SHELL = ["sh", "-mc", r'"$@"; printf "\033[HThe shell is back."; read line; fg', "sh"]
@@ -40,6 +42,13 @@ def seconds_for(work):
 def check_the_save_is_in_the_home_folder():
     assert Game().quit() == 0
     assert os.listdir() == [".a-round-down-the-street"]
+
+
+def check_an_option_lets_the_game_start_with_no_home():
+    for options, written in (["--no-save"], []), (["--seed", "7"], []), (["--save", "S"], ["S"]):
+        game = Game(*options, stderr=subprocess.PIPE, has_home=False)
+        game.press("", "Night 1:")
+        assert (game.quit(), game.process.stderr.read(), os.listdir()) == (0, b"", written)
 
 
 def check_a_second_game_is_refused_while_the_first_saves():
@@ -143,6 +152,17 @@ def check_a_stopped_game_keeps_its_save_and_resumes_even_if_saving_failed():
     expect_saved("held/S", "Ada 2 6 [")
 
 
+def check_a_game_with_no_save_stops_and_resumes():
+    game = Game("--seed", "7", under=SHELL)
+    game.press("26", "Ada 2 6 [")
+    game.press("\x1a", "The shell is back.")
+    game.forget_screen()
+    game.press("\n", KEYS)
+    assert "Ada 2 6 [ · ] ·" in game.screen() and WARNING not in game.screen()
+    game.press("27", "Two Cottages ★")
+    assert game.quit() == 0 and os.listdir() == []
+
+
 # Saves that fail
 
 
@@ -164,7 +184,7 @@ def check_play_goes_on_while_the_save_is_out_of_reach():
 
 def check_a_save_opens_whatever_its_mode_with_no_word_for_a_programmer():
     assert Game("--seed", "7", "--save", "R").quit() == 0
-    unsaved = (1, b"round: your progress couldn't be saved in R: access is denied.\n")
+    unsaved = (1, DENIED)
     for at_first in 0o444, 0o400, 0o644:
         for later, expected in (0o444, unsaved), (0o000, unsaved), (0o644, (0, b"")):
             os.chmod("R", at_first)
@@ -172,6 +192,33 @@ def check_a_save_opens_whatever_its_mode_with_no_word_for_a_programmer():
             os.chmod("R", later)
             game.press("n", WARNING if expected == unsaved else KEYS)
             assert (game.quit(), game.process.stderr.read()) == expected
+
+
+def make_read_only_save():
+    """Makes R, which holds 2 · · · on night 1, and returns its bytes."""
+    game = Game("--seed", "7", "--save", "R")
+    game.press("2", "Ada 2 [")
+    assert game.quit() == 0
+    os.chmod("R", 0o444)
+    return Path("R").read_bytes()
+
+
+def check_leaving_tries_a_save_even_if_nothing_has_changed():
+    before = make_read_only_save()
+    game = Game("--save", "R", under=BOUND, stderr=subprocess.PIPE)
+    game.watch(0.5)
+    assert "Ada 2 [ · ] · ·" in game.screen() and WARNING not in game.screen()
+    assert (game.quit(), game.process.stderr.read()) == (1, DENIED)
+    assert Path("R").read_bytes() == before
+
+
+def check_an_interruption_keeps_its_exit_code_if_the_last_save_fails():
+    before = make_read_only_save()
+    for leave in Game.press_ctrl_c, Game.terminate:
+        game = Game("--save", "R", under=BOUND, stderr=subprocess.PIPE)
+        game.press("6", "Ada 2 6 [")
+        leave(game)
+        assert game.process.stderr.read() == DENIED and Path("R").read_bytes() == before
 
 
 # A long game

@@ -17,11 +17,15 @@ pub fn on_a_machine(scene: fn()) {
   scenarios.run(main.main, autostart: false, settings: ["HOME=/here"], scene)
 }
 
+pub fn text_in_window(game: HostProcess, columns: Size, rows: Size) -> Text {
+  var pane = tui.Pane.new(columns, rows, 0)
+  _ = pane.push(game.terminal_output().bytes)
+  pane.frame(0).text()
+}
+
 // The rows of the screen, with each run of spaces as one.
 pub fn screen_of(game: HostProcess) -> Text {
-  var pane = tui.Pane.new(80, 24, 0)
-  _ = pane.push(game.terminal_output().bytes)
-  pane.frame(0).text().lines().map(line => line.words().list().join(" ")).join("\n")
+  text_in_window(game, 80, 24).lines().map(line => line.words().list().join(" ")).join("\n")
 }
 
 pub fn warns(game: HostProcess) -> Bool { screen_of(game).ends_with(warning) }

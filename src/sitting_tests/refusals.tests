@@ -1,5 +1,7 @@
 // Saves that the game won't start on.
 import bytes
+import file_details
+import io
 import server/scenarios { main_host, read_file_bytes, write_file }
 import ../app { App }
 import ../save_file
@@ -43,6 +45,15 @@ test "a save that can't be read or created is refused" with scenarios {
     expect_refusal("folder", "it's a folder")
     main_host().edit_disk(disk => disk.denied.push("folder/S"))
     expect_refusal("folder/S", "access is denied")
+  })
+}
+
+test "a link that leads nowhere is refused, and left as it is" with scenarios {
+  on_a_machine(() => {
+    main_host().run_function(() => file_details.make_symlink("gone", "L"))
+    expect_refusal("L", "no such file or folder")
+    expect main_host().run_function(() => file_details.link_target("L")) == "gone".bytes
+    expect not main_host().run_function(() => io.exists("gone"))
   })
 }
 
