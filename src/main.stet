@@ -9,8 +9,8 @@ import tasks
 import terminal
 import extra/term_ui as ui
 import ./app { App }
-import ./autosave { Autosave }
-import ./saving { Trouble }
+import ./saving/background { Autosave }
+import ./saving/saved_game { Trouble }
 import ./view
 
 type NightNumber = Int where 1 <= it <= 10
@@ -71,10 +71,10 @@ fn run_view(edit app: App, screen: terminal.Screen) -> ui.Ending {
 
 // Runs the view, and shows the saving task each state that the game reaches.
 fn run_saved_view(edit app: App, screen: terminal.Screen) -> ui.Ending {
-  with ScreenIo = screen.io(), ScreenIo = autosave.SaveFirst {} {
+  with ScreenIo = screen.io(), ScreenIo = background.SaveFirst {} {
     ui.run(
       edit app,
-      ui.Options { uses_mouse: false, redraw_on: autosave.reported },
+      ui.Options { uses_mouse: false, redraw_on: background.reported },
       (edit draft, edit provider) => with ui.View = edit provider {
         view.show(edit draft, Autosave.is_failing())
         Autosave.post(draft.saved())
@@ -96,7 +96,7 @@ fn play_unsaved(options: Options) -> u8 {
 }
 
 fn play_saved(options: Options, path: Path) -> u8 {
-  var (file, app) = saving.open(path, () => new_game(options)) catch e {
+  var (file, app) = saved_game.open(path, () => new_game(options)) catch e {
     return io.report(1, "round: can't open the save {path}: {e.reason}. {way_round}")
   }
 
@@ -105,16 +105,16 @@ fn play_saved(options: Options, path: Path) -> u8 {
 
   var last_trouble: Trouble? = none
   exit_code = run_on_screen(screen => {
-    ending = with Autosave = autosave.Mailbox.new() {
+    ending = with Autosave = background.Mailbox.new() {
       tasks.cancel_when_with(
         edit file,
         () => run_saved_view(edit app, screen),
-        (edit held) => autosave.keep_up(edit held, path, opened),
+        (edit held) => background.keep_up(edit held, path, opened),
       )
     }
 
     // This comes before the terminal is put back, while a signal still can't end the program.
-    as_cleanup(() => saving.write(edit file, path, app.saved())) catch e { last_trouble = e }
+    as_cleanup(() => saved_game.write(edit file, path, app.saved())) catch e { last_trouble = e }
     ending
   })
 

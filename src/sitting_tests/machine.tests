@@ -8,7 +8,7 @@ import ../app { App }
 import ../keystrokes { down, right }
 import ../main
 import ../meddling
-import ../save_file
+import ../saving/own_file
 
 pub const leave_screen = "\x1b[?1049l"
 pub const warning = "\nYour progress isn't being saved."
@@ -41,7 +41,7 @@ const dealt = App.new(7, 0)
 
 // Starts seed 7's game in S, without dealing it again.
 pub fn start_dealt() -> HostProcess {
-  main_host().run_function(() => save_file.create("S", bytes.encode(dealt.saved())))
+  main_host().run_function(() => own_file.create("S", bytes.encode(dealt.saved())))
   start("--save S")
 }
 

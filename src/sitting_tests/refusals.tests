@@ -4,7 +4,7 @@ import file_details
 import io
 import server/scenarios { main_host, read_file_bytes, write_file }
 import ../app { App }
-import ../save_file
+import ../saving/own_file
 import ./machine { on_a_machine, play_into_night_2, press, quit_after, screen_of, start }
 
 fn expect_refusal(path: Str, reason: Str) {
@@ -33,7 +33,7 @@ test "a whole save whose boards break the rules is refused" with scenarios {
   on_a_machine(() => {
     saved = App.new(7, 0).saved()
     out_of_order = app.Saved { ..saved, plays: saved.plays.reversed() }
-    main_host().run_function(() => save_file.create("S", bytes.encode(out_of_order)))
+    main_host().run_function(() => own_file.create("S", bytes.encode(out_of_order)))
     expect_refusal("S", "what it holds breaks the game's rules")
   })
 }

@@ -1,8 +1,8 @@
 // Opens the player's save, and writes the game to it.
 import bytes
 import io
-import ./app { App, Saved }
-import ./save_file { Problem, SaveFile }
+import ../app { App, Saved }
+import ./own_file { Problem, OwnFile }
 
 // Why a save couldn't be opened or written.
 pub data Trouble { reason: LogLine }
@@ -17,10 +17,10 @@ fn explained<T: Owned>(work: fn() -> T fails Problem | io.Error) -> T {
 }
 
 // Returns the game that's saved at this path, which is a new one if nothing was there.
-pub fn open(path: Path, new_game: fn() -> App) -> (SaveFile, App) {
+pub fn open(path: Path, new_game: fn() -> App) -> (OwnFile, App) {
   file = explained(() => {
-    if not io.exists(path) { save_file.create(path, bytes.encode(new_game().saved())) }
-    SaveFile.open(path)
+    if not io.exists(path) { own_file.create(path, bytes.encode(new_game().saved())) }
+    OwnFile.open(path)
   })
 
   state = resumed(file.body) else fail Trouble { reason: "what it holds breaks the game's rules" }
@@ -29,6 +29,6 @@ pub fn open(path: Path, new_game: fn() -> App) -> (SaveFile, App) {
 
 fn resumed(body: [u8]) -> App? { App.resume(try bytes.try_decode<Saved>(body)) }
 
-pub fn write(edit file: SaveFile, path: Path, saved: Saved) {
+pub fn write(edit file: OwnFile, path: Path, saved: Saved) {
   explained(() => file.write(path, bytes.encode(saved)))
 }

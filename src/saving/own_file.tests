@@ -1,12 +1,12 @@
 import file_details
 import system { FakeDisk }
-import ./meddling
+import ../meddling
 
 with Fs, Disk, FileInfo, FileControl = FakeDisk.new()
 
-fn begun(body: Str) -> SaveFile {
+fn begun(body: Str) -> OwnFile {
   create("S", body)
-  SaveFile.open("S")
+  OwnFile.open("S")
 }
 
 // What the next game would find, were this one killed now.
@@ -26,7 +26,7 @@ test "creating a save leaves a file that's already there" {
   io.save("S", "hello")
   create("S", "new")
   expect io.read_text("S") == "hello"
-  expect SaveFile.open("S") fails Problem.not_a_save
+  expect OwnFile.open("S") fails Problem.not_a_save
 }
 
 test "a save that's cut anywhere is refused" {
@@ -35,9 +35,9 @@ test "a save that's cut anywhere is refused" {
   for size in 0..whole.size {
     io.save("S", whole[..size])
     if size == 0 {
-      expect SaveFile.open("S") fails Problem.empty
+      expect OwnFile.open("S") fails Problem.empty
     } else {
-      expect SaveFile.open("S") fails Problem.cut_short
+      expect OwnFile.open("S") fails Problem.cut_short
     }
   }
 }
@@ -50,7 +50,7 @@ test "a save with any one bit changed is refused" {
       var changed = copy whole
       changed[at] ^= u8(1 << bit)
       io.save("S", changed)
-      expect SaveFile.open("S") fails Problem.not_a_save | Problem.cut_short | Problem.damaged
+      expect OwnFile.open("S") fails Problem.not_a_save | Problem.cut_short | Problem.damaged
     }
   }
 }
@@ -59,10 +59,10 @@ test "a save is kept from other games, under any name, until it's closed" {
   var save = begun("one")
   file_details.make_symlink("S", "link")
   save.write("S", "two")
-  expect SaveFile.open("S") fails Problem.in_use
-  expect SaveFile.open("link") fails Problem.in_use
+  expect OwnFile.open("S") fails Problem.in_use
+  expect OwnFile.open("link") fails Problem.in_use
   _ = take save
-  expect SaveFile.open("link").body == "two".bytes
+  expect OwnFile.open("link").body == "two".bytes
 }
 
 test "a save that's removed, or swapped for a copy of itself, is written and locked again" {
@@ -70,7 +70,7 @@ test "a save that's removed, or swapped for a copy of itself, is written and loc
   if each(true, false) { io.remove("S") } else { io.save("S", io.read("S")) }
   save.write("S", "two")
   expect saved_text() == "two"
-  expect SaveFile.open("S") fails Problem.in_use
+  expect OwnFile.open("S") fails Problem.in_use
 }
 
 test "a file that takes the save's place during play is left alone" {
@@ -227,12 +227,12 @@ test "a save that can be read opens, in one game at a time, and is written once 
   create("d/S", "one")
   file_details.chmod("d", each(0o755, 0o555))
   file_details.chmod("d/S", each(0o400, 0o444, 0o555, 0o644))
-  var save = SaveFile.open("d/S")
+  var save = OwnFile.open("d/S")
   expect save.body == "one".bytes
 
   for mode in [0o444, 0o644, 0o400, 0o600] {
     file_details.chmod("d/S", mode)
-    expect SaveFile.open("d/S") fails Problem.in_use
+    expect OwnFile.open("d/S") fails Problem.in_use
     if mode >= 0o600 {
       save.write("d/S", "{mode}")
       expect read_contents(io.open("d/S")).body == "{mode}".bytes
@@ -254,7 +254,7 @@ test "a save opens on a disk that's read-only, or has no locks" {
     }
   }
 
-  expect SaveFile.open("S").body == "one".bytes
+  expect OwnFile.open("S").body == "one".bytes
 }
 
 // If such a file is only dropped, the runtime prints a line that's meant for a programmer.

@@ -21,7 +21,7 @@ const header_size = signature.size + 8 + 8 + 4
 // A game that has just been told to stop may still be making its last save.
 const lock_wait = 500ms
 
-pub type SaveFile {
+pub type OwnFile {
   locked: io.File,
   // What was last read or saved.
   pub readonly body: List<u8>,
@@ -66,10 +66,10 @@ pub fn create(path: Path, body: [u8]) {
 }
 
 // Reads a save, and keeps other games out of it until the result is dropped.
-pub fn SaveFile.open(path: Path) -> SaveFile {
+pub fn OwnFile.open(path: Path) -> OwnFile {
   locked = open_locked(path)
   body = read_contents(locked).body
-  SaveFile { locked, body }
+  OwnFile { locked, body }
 }
 
 fn open_locked(path: Path) -> io.File {
@@ -102,7 +102,7 @@ fn lock(file: io.File, is_shared: Bool = false) {
 }
 
 // Saves this body at the path that was opened, even if the file has been removed since.
-pub fn SaveFile.write(edit self, path: Path, body: [u8]) {
+pub fn OwnFile.write(edit self, path: Path, body: [u8]) {
   // Only a save that works changes what the game knows its own file by.
   claim if succeeds { @body == body } else { @body == old @body }
 
@@ -122,7 +122,7 @@ pub fn SaveFile.write(edit self, path: Path, body: [u8]) {
   @leftovers.clear()
 }
 
-fn SaveFile.write_if_own(edit self, file: io.File, body: [u8]) {
+fn OwnFile.write_if_own(edit self, file: io.File, body: [u8]) {
   // Even the locked file may have been filled with something that isn't the game's to spoil.
   found = read_contents(file)
   if found.body != @body and not @leftovers.has(found.body) { fail Problem.replaced }
@@ -138,8 +138,8 @@ fn SaveFile.write_if_own(edit self, file: io.File, body: [u8]) {
 }
 
 // Another file has the save's name. It's the game's own only if it holds what was last saved.
-fn SaveFile.take_over(edit self, path: Path, file: io.File) {
-  found = SaveFile.open(path)
+fn OwnFile.take_over(edit self, path: Path, file: io.File) {
+  found = OwnFile.open(path)
   if found.body != @body or not found.locked.stat().is_same_file(file.stat()) {
     fail Problem.replaced
   }

@@ -2,8 +2,8 @@
 import bytes
 import screen_io { ScreenIo }
 import tasks
-import ./app { Saved }
-import ./save_file { SaveFile }
+import ../app { Saved }
+import ./own_file { OwnFile }
 
 // A key that's held down makes one save in this time.
 const pause = 100ms
@@ -57,7 +57,7 @@ fn Mailbox.report(edit self, has_failed: Bool) {
 fn Mailbox.is_failing(self) -> Bool { @has_failed }
 
 // Tries to save each change to the game that was opened, until the task is canceled.
-pub fn keep_up(edit file: SaveFile, path: Path, opened: Saved) {
+pub fn keep_up(edit file: OwnFile, path: Path, opened: Saved) {
   // An older save's own bytes differ from these, though nothing has changed.
   var tried = bytes.encode(opened)
   while posted.wait_until(() => Autosave.has_work()) and not tasks.is_canceled() {
