@@ -1,68 +1,21 @@
-import file_details
 import system { FakeDisk }
 import ../meddling
 
 with Fs, Disk, FileInfo, FileControl = FakeDisk.new()
 
-fn begun(body: Str) -> OwnFile {
+pub fn begun(body: Str) -> OwnFile {
   create("S", body)
   OwnFile.open("S")
 }
 
 // What the next game would find, were this one killed now.
-fn saved_text() -> Text { read_contents(io.open("S")).body.utf8_lossy() }
-
-test "a save holds the last body that was written, and takes no more room" (
-  bodies: List<List<u8>>,
-) {
-  var save = begun("first")
-  for body in bodies {
-    save.write("S", body)
-    expect read_contents(io.open("S")).body == body and io.read("S").size == header_size + body.size
-  }
-}
+pub fn saved_text() -> Text { layout.read_contents(io.open("S")).body.utf8_lossy() }
 
 test "creating a save leaves a file that's already there" {
   io.save("S", "hello")
   create("S", "new")
   expect io.read_text("S") == "hello"
   expect OwnFile.open("S") fails Problem.not_a_save
-}
-
-test "a save that's cut anywhere is refused" {
-  create("S", "the body")
-  whole = io.read("S")
-  for size in 0..whole.size {
-    io.save("S", whole[..size])
-    if size == 0 {
-      expect OwnFile.open("S") fails Problem.empty
-    } else {
-      expect OwnFile.open("S") fails Problem.cut_short
-    }
-  }
-}
-
-test "a save with any one bit changed is refused" {
-  create("S", "the body")
-  whole = io.read("S")
-  for at in 0..whole.size {
-    for bit in 0..8 {
-      var changed = copy whole
-      changed[at] ^= u8(1 << bit)
-      io.save("S", changed)
-      expect OwnFile.open("S") fails Problem.not_a_save | Problem.cut_short | Problem.damaged
-    }
-  }
-}
-
-test "a save is kept from other games, under any name, until it's closed" {
-  var save = begun("one")
-  file_details.make_symlink("S", "link")
-  save.write("S", "two")
-  expect OwnFile.open("S") fails Problem.in_use
-  expect OwnFile.open("link") fails Problem.in_use
-  _ = take save
-  expect OwnFile.open("link").body == "two".bytes
 }
 
 test "a save that's removed, or swapped for a copy of itself, is written and locked again" {
@@ -87,47 +40,6 @@ test "a file that takes the save's place during play is left alone" {
   before = io.read("S")
   expect save.write("S", "two") fails Problem.not_a_save | Problem.replaced
   expect io.read("S") == before
-}
-
-test "a full disk leaves the save as it was, and it's written once there's room" {
-  var save = begun("one")
-  before = io.read("S")
-  Fs.free_bytes = 2
-  expect save.write("S", "a longer one") fails io.Error { reason: :full, .. }
-  expect io.read("S") == before
-  Fs.free_bytes = 1000
-  save.write("S", "a longer one")
-  expect saved_text() == "a longer one"
-}
-
-test "whichever change to the disk fails, the save is the old or the new, and the next try works" {
-  var save = begun("the old body")
-  body = each("new", "a new body that's longer")
-  Fs.failing_changes = [each(0..9)]
-  expect save.write("S", body) fails io.Error { .. }
-  expect saved_text() == "the old body" or saved_text() == body
-  save.write("S", "the next")
-  expect saved_text() == "the next"
-}
-
-test "a power cut at any point leaves the old save or the new" {
-  var save = begun("the old body")
-  body = each("new", "a new body that's longer")
-  Disk.power_loss_after = each(0..10)
-  save.write("S", body) catch _ {}
-  _ = take save
-  Disk.restart(each(0..10))
-  expect saved_text() == "the old body" or saved_text() == body
-}
-
-test "a save that works after a failed one survives a power cut" {
-  var save = begun("the old body")
-  Fs.failing_changes = [each(0..9)]
-  expect save.write("S", "a".repeat(9000)) fails io.Error { .. }
-  save.write("S", "b".repeat(9000))
-  _ = take save
-  Disk.restart(each(0..4))
-  expect saved_text() == "b".repeat(9000)
 }
 
 // There are few, so that the game and the player often pick the same. Two have one size.
@@ -220,41 +132,6 @@ test "wherever two saves fail in a row, the game still knows its own" {
     each(Step.write(:two), Step.put(:long, :cp)),
     :write(:two),
   ])
-}
-
-test "a save that can be read opens, in one game at a time, and is written once it can be" {
-  io.make_folders("d")
-  create("d/S", "one")
-  file_details.chmod("d", each(0o755, 0o555))
-  file_details.chmod("d/S", each(0o400, 0o444, 0o555, 0o644))
-  var save = OwnFile.open("d/S")
-  expect save.body == "one".bytes
-
-  for mode in [0o444, 0o644, 0o400, 0o600] {
-    file_details.chmod("d/S", mode)
-    expect OwnFile.open("d/S") fails Problem.in_use
-    if mode >= 0o600 {
-      save.write("d/S", "{mode}")
-      expect read_contents(io.open("d/S")).body == "{mode}".bytes
-    } else {
-      expect save.write("d/S", "{mode}") fails io.Error { reason: :denied, .. }
-    }
-  }
-}
-
-test "a save opens on a disk that's read-only, or has no locks" {
-  create("S", "one")
-  match each(1, 2, 3) {
-    1 => Disk.open.answer_next(:failed(:read_only))
-    2 => Fs.has_flock = false
-    else => {
-      // A network disk won't give a lock of its own to a game that may only read.
-      file_details.chmod("S", 0o444)
-      FileControl.flock.answer_next(:failed(:other))
-    }
-  }
-
-  expect OwnFile.open("S").body == "one".bytes
 }
 
 // If such a file is only dropped, the runtime prints a line that's meant for a programmer.

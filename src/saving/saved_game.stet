@@ -2,7 +2,8 @@
 import bytes
 import io
 import ../app { App, Saved }
-import ./own_file { Problem, OwnFile }
+import ./own_file { OwnFile }
+import ./problems { Problem }
 
 // Why a save couldn't be opened or written.
 pub data Trouble { reason: LogLine }
