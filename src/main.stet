@@ -109,12 +109,12 @@ fn play_saved(options: Options, path: Path) -> u8 {
       tasks.cancel_when_with(
         edit file,
         () => run_saved_view(edit app, screen),
-        (edit held) => background.keep_up(edit held, path, opened),
+        (edit held) => background.keep_up(edit held, opened),
       )
     }
 
     // This comes before the terminal is put back, while a signal still can't end the program.
-    as_cleanup(() => saved_game.write(edit file, path, app.saved())) catch e { last_trouble = e }
+    as_cleanup(() => saved_game.write(edit file, app.saved())) catch e { last_trouble = e }
     ending
   })
 

@@ -57,7 +57,7 @@ fn Mailbox.report(edit self, has_failed: Bool) {
 fn Mailbox.is_failing(self) -> Bool { @has_failed }
 
 // Tries to save each change to the game that was opened, until the task is canceled.
-pub fn keep_up(edit file: OwnFile, path: Path, opened: Saved) {
+pub fn keep_up(edit file: OwnFile, opened: Saved) {
   // An older save's own bytes differ from these, though nothing has changed.
   var tried = bytes.encode(opened)
   while posted.wait_until(() => Autosave.has_work()) and not tasks.is_canceled() {
@@ -65,7 +65,7 @@ pub fn keep_up(edit file: OwnFile, path: Path, opened: Saved) {
     latest = Autosave.collect().map(saved => bytes.encode(saved)) else tried
     if is_urgent or latest != tried {
       has_failed = {
-        file.write(path, latest)
+        file.write(latest)
         false
       } catch _ {
         true

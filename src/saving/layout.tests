@@ -8,7 +8,7 @@ test "a save holds the last body that was written, and takes no more room" (
 ) {
   var save = begun("first")
   for body in bodies {
-    save.write("S", body)
+    save.write(body)
     expect read_contents(io.open("S")).body == body and io.read("S").size == header_size + body.size
   }
 }
@@ -43,10 +43,10 @@ test "a full disk leaves the save as it was, and it's written once there's room"
   var save = begun("one")
   before = io.read("S")
   Fs.free_bytes = 2
-  expect save.write("S", "a longer one") fails io.Error { reason: :full, .. }
+  expect save.write("a longer one") fails io.Error { reason: :full, .. }
   expect io.read("S") == before
   Fs.free_bytes = 1000
-  save.write("S", "a longer one")
+  save.write("a longer one")
   expect saved_text() == "a longer one"
 }
 
@@ -54,9 +54,9 @@ test "whichever change to the disk fails, the save is the old or the new, and th
   var save = begun("the old body")
   body = each("new", "a new body that's longer")
   Fs.failing_changes = [each(0..9)]
-  expect save.write("S", body) fails io.Error { .. }
+  expect save.write(body) fails io.Error { .. }
   expect saved_text() == "the old body" or saved_text() == body
-  save.write("S", "the next")
+  save.write("the next")
   expect saved_text() == "the next"
 }
 
@@ -64,7 +64,7 @@ test "a power cut at any point leaves the old save or the new" {
   var save = begun("the old body")
   body = each("new", "a new body that's longer")
   Disk.power_loss_after = each(0..10)
-  save.write("S", body) catch _ {}
+  save.write(body) catch _ {}
   _ = take save
   Disk.restart(each(0..10))
   expect saved_text() == "the old body" or saved_text() == body
@@ -73,8 +73,8 @@ test "a power cut at any point leaves the old save or the new" {
 test "a save that works after a failed one survives a power cut" {
   var save = begun("the old body")
   Fs.failing_changes = [each(0..9)]
-  expect save.write("S", "a".repeat(9000)) fails io.Error { .. }
-  save.write("S", "b".repeat(9000))
+  expect save.write("a".repeat(9000)) fails io.Error { .. }
+  save.write("b".repeat(9000))
   _ = take save
   Disk.restart(each(0..4))
   expect saved_text() == "b".repeat(9000)

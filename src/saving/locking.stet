@@ -16,6 +16,13 @@ pub fn open_locked(path: Path) -> io.File {
   file
 }
 
+// Locks a file that's already open at this path, by a handle of its own that can outlast that one.
+pub fn lock_apart(path: Path, file: io.File) -> io.File {
+  locked = open_locked(path)
+  if not locked.stat().is_same_file(file.stat()) { fail Problem.replaced }
+  locked
+}
+
 fn open_read_only(path: Path) -> io.File {
   // This mode needs only permission to read, and unlike `io.open` it allows an exclusive lock.
   file = match Disk.open(:path(path), :manage, :default) {

@@ -8,7 +8,7 @@ with Fs, Disk, FileInfo, FileControl = FakeDisk.new()
 test "a save is kept from other games, under any name, until it's closed" {
   var save = begun("one")
   file_details.make_symlink("S", "link")
-  save.write("S", "two")
+  save.write("two")
   expect OwnFile.open("S") fails Problem.in_use
   expect OwnFile.open("link") fails Problem.in_use
   _ = take save
@@ -27,10 +27,10 @@ test "a save that can be read opens, in one game at a time, and is written once 
     file_details.chmod("d/S", mode)
     expect OwnFile.open("d/S") fails Problem.in_use
     if mode >= 0o600 {
-      save.write("d/S", "{mode}")
+      save.write("{mode}")
       expect layout.read_contents(io.open("d/S")).body == "{mode}".bytes
     } else {
-      expect save.write("d/S", "{mode}") fails io.Error { reason: :denied, .. }
+      expect save.write("{mode}") fails io.Error { reason: :denied, .. }
     }
   }
 }

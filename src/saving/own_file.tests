@@ -21,7 +21,7 @@ test "creating a save leaves a file that's already there" {
 test "a save that's removed, or swapped for a copy of itself, is written and locked again" {
   var save = begun("one")
   if each(true, false) { io.remove("S") } else { io.save("S", io.read("S")) }
-  save.write("S", "two")
+  save.write("two")
   expect saved_text() == "two"
   expect OwnFile.open("S") fails Problem.in_use
 }
@@ -38,7 +38,7 @@ test "a file that takes the save's place during play is left alone" {
   }
 
   before = io.read("S")
-  expect save.write("S", "two") fails Problem.not_a_save | Problem.replaced
+  expect save.write("two") fails Problem.not_a_save | Problem.replaced
   expect io.read("S") == before
 }
 
@@ -83,7 +83,7 @@ fn check_ownership(steps: [Step]) {
       :write(sample) | :write_failing(sample, _) => {
         if step is :write_failing(_, calls) { Fs.failing_calls = [calls] }
         has_worked = {
-          save.write("S", sample.body)
+          save.write(sample.body)
           true
         } catch _ {
           false
@@ -140,7 +140,7 @@ test "a file whose sync has failed is closed" {
   Fs.syncs_before_failure = each(0..4)
   for _ in 0..2 {
     closed = Disk.close.calls.size
-    expect save.write("S", "two") fails io.Error { .. }
+    expect save.write("two") fails io.Error { .. }
     expect Disk.close.calls.size == closed + 1
   }
 }

@@ -30,6 +30,4 @@ pub fn open(path: Path, new_game: fn() -> App) -> (OwnFile, App) {
 
 fn resumed(body: [u8]) -> App? { App.resume(try bytes.try_decode<Saved>(body)) }
 
-pub fn write(edit file: OwnFile, path: Path, saved: Saved) {
-  explained(() => file.write(path, bytes.encode(saved)))
-}
+pub fn write(edit file: OwnFile, saved: Saved) { explained(() => file.write(bytes.encode(saved))) }
