@@ -96,25 +96,25 @@ fn play_unsaved(options: Options) -> u8 {
 }
 
 fn play_saved(options: Options, path: Path) -> u8 {
-  var (file, app) = saved_game.open(path, () => new_game(options)) catch e {
+  var (save, app) = saved_game.open(path, () => new_game(options)) catch e {
     return io.report(1, "round: can't open the save {path}: {e.reason}. {way_round}")
   }
 
-  opened = app.saved()
   if options.night is some(night) { app.go_to(night - 1) }
 
   var last_trouble: Trouble? = none
   exit_code = run_on_screen(screen => {
     ending = with Autosave = background.Mailbox.new() {
       tasks.cancel_when_with(
-        edit file,
+        edit save,
         () => run_saved_view(edit app, screen),
-        (edit held) => background.keep_up(edit held, opened),
+        (edit held) => background.keep_up(edit held),
       )
     }
 
     // This comes before the terminal is put back, while a signal still can't end the program.
-    as_cleanup(() => saved_game.write(edit file, app.saved())) catch e { last_trouble = e }
+    _ = save.update(app.saved())
+    last_trouble = as_cleanup(() => save.try_write())
     ending
   })
 

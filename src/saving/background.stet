@@ -1,9 +1,8 @@
 // Saves the game while it's played. That's a task of its own, so no key waits for the disk.
-import bytes
 import screen_io { ScreenIo }
 import tasks
 import ../app { Saved }
-import ./own_file { OwnFile }
+import ./saved_game { SavedGame }
 
 // A key that's held down makes one save in this time.
 const pause = 100ms
@@ -13,8 +12,9 @@ pub shared port Autosave = Mailbox {
   post,
   has_work,
   collect,
-  set_urgent,
-  is_urgent,
+  request_save,
+  is_save_requested,
+  answer_request,
   report,
   is_failing,
 }
@@ -23,60 +23,59 @@ pub type Mailbox {
   // The game as it stands, unless it has been collected since it was last shown.
   latest: Saved? = none,
   // The screen is waiting for a save, which is to be tried at once, even if nothing has changed.
-  is_awaited: Bool = false,
-  has_failed: Bool = false,
+  is_save_requested: Bool = false,
+  // The last save that was tried didn't work.
+  is_failing: Bool = false,
 }
 
 pub fn Mailbox.new() -> Mailbox { Mailbox {} }
 
-const posted = tasks.Notify.new()
-const urgency_changed = tasks.Notify.new()
+// The first two wake the saving task, and the others wake the screen.
+const work_arrived = tasks.Notify.new()
+const requested = tasks.Notify.new()
+const answered = tasks.Notify.new()
 pub const reported = tasks.Notify.new()
 
 fn Mailbox.post(edit self, take saved: Saved) {
   @latest = saved
-  posted.wake_all()
+  work_arrived.wake_all()
 }
 
-fn Mailbox.has_work(self) -> Bool { @latest is not none or @is_awaited }
+fn Mailbox.has_work(self) -> Bool { @latest is not none or @is_save_requested }
 fn Mailbox.collect(edit self) -> Saved? { @latest.take() }
 
-fn Mailbox.set_urgent(edit self, is_urgent: Bool) {
-  @is_awaited = is_urgent
-  posted.wake_all()
-  urgency_changed.wake_all()
+fn Mailbox.request_save(edit self) {
+  @is_save_requested = true
+  work_arrived.wake_all()
+  requested.wake_all()
 }
 
-fn Mailbox.is_urgent(self) -> Bool { @is_awaited }
+fn Mailbox.is_save_requested(self) -> Bool { @is_save_requested }
 
-fn Mailbox.report(edit self, has_failed: Bool) {
-  @has_failed = has_failed
+fn Mailbox.answer_request(edit self) {
+  @is_save_requested = false
+  answered.wake_all()
+}
+
+fn Mailbox.report(edit self, is_failing: Bool) {
+  @is_failing = is_failing
   reported.wake_all()
 }
 
-fn Mailbox.is_failing(self) -> Bool { @has_failed }
+fn Mailbox.is_failing(self) -> Bool { @is_failing }
 
-// Tries to save each change to the game that was opened, until the task is canceled.
-pub fn keep_up(edit file: OwnFile, opened: Saved) {
-  // An older save's own bytes differ from these, though nothing has changed.
-  var tried = bytes.encode(opened)
-  while posted.wait_until(() => Autosave.has_work()) and not tasks.is_canceled() {
-    is_urgent = Autosave.is_urgent()
-    latest = Autosave.collect().map(saved => bytes.encode(saved)) else tried
-    if is_urgent or latest != tried {
-      has_failed = {
-        file.write(latest)
-        false
-      } catch _ {
-        true
-      }
-
-      Autosave.report(has_failed)
-      tried = latest
+// Tries to save each change to the game, until the task is canceled.
+pub fn keep_up(edit save: SavedGame) {
+  while work_arrived.wait_until(() => Autosave.has_work()) and not tasks.is_canceled() {
+    // A request that comes during this save may follow a newer move, so it waits for the next.
+    is_save_requested = Autosave.is_save_requested()
+    has_changed = Autosave.collect() is some(saved) and save.update(saved)
+    if is_save_requested or has_changed {
+      Autosave.report(is_failing: save.try_write() is not none)
     }
 
-    if is_urgent { Autosave.set_urgent(false) }
-    _ = urgency_changed.wait_until(pause, () => Autosave.is_urgent())
+    if is_save_requested { Autosave.answer_request() }
+    _ = requested.wait_until(pause, () => Autosave.is_save_requested())
   }
 }
 
@@ -88,8 +87,8 @@ pub SaveFirst is ScreenIo {
 
   // A game that's stopped by Ctrl-Z may never run again. It stops whether or not the save works.
   fn suspend(self) -> ScreenIo.suspend {
-    Autosave.set_urgent(true)
-    if not urgency_changed.wait_until(() => not Autosave.is_urgent()) { return :canceled }
+    Autosave.request_save()
+    if not answered.wait_until(() => not Autosave.is_save_requested()) { return :canceled }
     ScreenIo.suspend()
   }
 
