@@ -10,7 +10,7 @@ import terminal
 import extra/term_ui as ui
 import ./app { App }
 import ./saving/background { Autosave }
-import ./saving/saved_game { Trouble }
+import ./saving/saved_game { SavedGame, Trouble }
 import ./view
 
 type NightNumber = Int where 1 <= it <= 10
@@ -56,32 +56,50 @@ fn quit_if_signaled() {
   if not tasks.yield_now() { ui.quit() }
 }
 
-fn run_view(edit app: App, screen: terminal.Screen) -> ui.Ending {
-  with ScreenIo = screen.io() {
-    ui.run(
-      edit app,
-      ui.Options { uses_mouse: false },
-      (edit draft, edit provider) => with ui.View = edit provider {
-        view.show(edit draft)
-        quit_if_signaled()
-      },
+// Runs the view until the player leaves, and passes `on_shown` each state that the game reaches.
+fn run_view(
+  edit app: App,
+  redraw_on: tasks.Notify?,
+  is_save_failing: concurrent fn() -> Bool,
+  on_shown: concurrent fn(App),
+) -> ui.Ending {
+  ui.run(
+    edit app,
+    ui.Options { uses_mouse: false, redraw_on },
+    (edit state, edit provider) => with ui.View = edit provider {
+      view.show(edit state, is_save_failing())
+      on_shown(state)
+      quit_if_signaled()
+    },
+  )
+}
+
+// Runs the view and the saving task side by side, until the player leaves.
+fn run_view_and_autosave(edit app: App, edit save: SavedGame) -> ui.Ending {
+  with Autosave = background.Mailbox.new(), ScreenIo = background.SaveFirst {} {
+    tasks.cancel_when_with(
+      edit save,
+      () => run_view(
+        edit app,
+        redraw_on: background.reported,
+        is_save_failing: () => Autosave.is_failing(),
+        on_shown: state => Autosave.post(state.saved()),
+      ),
+      (edit held) => background.keep_up(edit held),
     )
   }
 }
 
-// Runs the view, and shows the saving task each state that the game reaches.
-fn run_saved_view(edit app: App, screen: terminal.Screen) -> ui.Ending {
-  with ScreenIo = screen.io(), ScreenIo = background.SaveFirst {} {
-    ui.run(
-      edit app,
-      ui.Options { uses_mouse: false, redraw_on: background.reported },
-      (edit draft, edit provider) => with ui.View = edit provider {
-        view.show(edit draft, Autosave.is_failing())
-        Autosave.post(draft.saved())
-        quit_if_signaled()
-      },
-    )
-  }
+// Tries a save even if nothing has changed, or a signal has canceled the task.
+fn make_last_save(edit save: SavedGame, app: App) -> Trouble? {
+  _ = save.update(app.saved())
+  as_cleanup(() => save.try_write())
+}
+
+// Says that the last save failed, and returns the exit code. An interruption keeps its own.
+fn report_unsaved(path: Path, trouble: Trouble, exit_code: u8) -> u8 {
+  Log.line("round: your progress couldn't be saved in {path}: {trouble.reason}.")
+  if exit_code == 0 { 1 } else { exit_code }
 }
 
 fn new_game(options: Options) -> App {
@@ -92,7 +110,9 @@ fn play_unsaved(options: Options) -> u8 {
   claim never uses files
 
   var app = new_game(options)
-  run_on_screen(screen => run_view(edit app, screen))
+  run_on_screen(screen => with ScreenIo = screen.io() {
+    run_view(edit app, redraw_on: none, is_save_failing: () => false, on_shown: _ => {})
+  })
 }
 
 fn play_saved(options: Options, path: Path) -> u8 {
@@ -104,23 +124,14 @@ fn play_saved(options: Options, path: Path) -> u8 {
 
   var last_trouble: Trouble? = none
   exit_code = run_on_screen(screen => {
-    ending = with Autosave = background.Mailbox.new() {
-      tasks.cancel_when_with(
-        edit save,
-        () => run_saved_view(edit app, screen),
-        (edit held) => background.keep_up(edit held),
-      )
-    }
+    ending = with ScreenIo = screen.io() { run_view_and_autosave(edit app, edit save) }
 
     // This comes before the terminal is put back, while a signal still can't end the program.
-    _ = save.update(app.saved())
-    last_trouble = as_cleanup(() => save.try_write())
+    last_trouble = make_last_save(edit save, app)
     ending
   })
 
-  trouble = last_trouble else return exit_code
-  Log.line("round: your progress couldn't be saved in {path}: {trouble.reason}.")
-  if exit_code == 0 { 1 } else { exit_code }
+  if last_trouble is some(trouble) { report_unsaved(path, trouble, exit_code) } else { exit_code }
 }
 
 pub fn main() -> u8 {
