@@ -8,6 +8,8 @@ import ./hints { Hint }
 import ./lamps { Lamp }
 import ./nights { Night }
 
+part drafts
+
 pub type Move =
   | up
   | down
@@ -31,21 +33,6 @@ type Snapshot { board: Board, house: Size, cursor: Size, is_helped: Bool }
 
 pub Snapshot is Bytes
 
-// A board to go back to. It belongs to the tray that it was kept on.
-type Draft {
-  board: Board,
-  // While another tray is in play, the step of the past at which this one was left.
-  left_at: Size? = none,
-}
-
-pub Draft is Bytes
-
-// Whether the draft has the answer, and so the tiles, of the tray that it belongs to.
-fn Draft.is_of_its_tray(self, past: [Frozen<Snapshot>], now: Board) -> Bool {
-  at = @left_at else return @board.answer == now.answer
-  at < past.size and @board.answer == past[at].board.answer
-}
-
 pub type Play {
   pub readonly board: Board,
   // The row that's selected, and the cursor's place in the melody.
@@ -58,8 +45,7 @@ pub type Play {
   pub readonly lamp: Lamp = :lit,
   // The place that was last worked on. After a tile is laid, that's the one behind the cursor.
   touched: Size = 0,
-  // The clash that the player has stepped to. Any other move lets go of it, except for keeping a
-  // draft, and going back to one when that moves nothing.
+  // The clash that the player has stepped to.
   chosen: Clash? = none,
   // How things stood before each change to the board. The app is copied for every key, so these are
   // shared.
@@ -68,12 +54,6 @@ pub type Play {
 }
   claim @house < @board.round.houses() and @cursor < @board.round.beats()
   claim if @draft is some(kept) { kept.is_of_its_tray(@past, @board) }
-
-// Returns the draft, unless it's of another tray than the one in play.
-fn Play.drafted(self) -> read Board? {
-  kept = try @draft
-  if kept.left_at is none { kept.board } else { none }
-}
 
 // The boards that undo goes back through, oldest first, and then the one in play.
 pub spec fn Play.history(self) -> [Board] { @past.map(earlier => earlier.board) + [@board] }
@@ -196,10 +176,17 @@ pub fn Play.make(edit self, move: Move) {
 
   before = @snapshot()
   @notice = none
-  if move is not :trace_next | :keep_draft | :back_to_draft { @chosen = none }
   @apply(move)
-  if move is not :undo and @board != before.board { @past.push(Frozen.of(before)) }
+  has_board_changed = @board != before.board
+  if not keeps_chosen_clash(move, has_board_changed) { @chosen = none }
+  if move is not :undo and has_board_changed { @past.push(Frozen.of(before)) }
   if @board.is_asleep() { @lamp = @lamp.after_sleep(@is_helped) }
+}
+
+table keeps_chosen_clash(move: Move, has_board_changed: Bool) -> Bool {
+  :trace_next or :keep_draft | _     => true
+  :back_to_draft             | false => true
+  _                          | _     => false
 }
 
 // Starts again on another tray, and sets the draft aside with the old one. That can be undone too.
@@ -209,7 +196,7 @@ pub fn Play.swap_tray(edit self, take dealt: Board) {
   claim @drafted() is none
 
   left = @snapshot()
-  if edit @draft is some(kept) and kept.left_at is none { kept.left_at = @past.size }
+  set_draft_aside(edit @draft, @past.size)
   @past.push(Frozen.of(left))
   self = Play { board: dealt, lamp: @lamp, past: @past, draft: @draft }
 }
@@ -263,7 +250,7 @@ fn Play.apply(edit self, move: Move) {
     :undo => @undo()
     :hint => @take_hint()
     :trace_next => @trace_next()
-    :keep_draft => (@draft, @notice) = (Draft { board: @board }, :draft_kept)
+    :keep_draft => @keep_draft()
     :back_to_draft => @back_to_draft()
   }
 }
@@ -314,35 +301,14 @@ fn Play.undo(edit self) {
   earlier = @past.pop() else return
 
   // A new tray has other tiles, and so another answer.
-  is_other_tray = earlier.board.answer != @board.answer
+  is_deal_undone = earlier.board.answer != @board.answer
 
   // A hint can't be unseen, so this changes only with the tray.
-  if is_other_tray { @is_helped = earlier.is_helped }
+  if is_deal_undone { @is_helped = earlier.is_helped }
 
-  // The draft comes back with its tray. A tray whose deal is undone is gone for good.
-  if edit @draft is some(kept) {
-    if kept.left_at == @past.size {
-      kept.left_at = none
-    } else if kept.left_at is none and is_other_tray {
-      @draft = none
-    }
-  }
-
+  rewind_draft(edit @draft, @past.size, is_deal_undone)
   (@board, @house, @cursor, @touched) =
     (earlier.board, earlier.house, earlier.cursor, earlier.cursor)
-}
-
-fn Play.back_to_draft(edit self) {
-  kept = @drafted() else {
-    @notice = :no_draft
-    return
-  }
-
-  if kept != @board {
-    (@board, @house, @cursor, @touched, @chosen) = (kept, 0, 0, 0, none)
-  }
-
-  @notice = :back_at_draft
 }
 
 // Makes the hint's move for the player, and puts the cursor where it happened.
