@@ -144,7 +144,7 @@ pub fn App.obey(edit self, command: Command) {
     if now.lamp is :star and was.lamp is not :star {
       now.board.is_asleep()
         and not now.is_helped
-        and not (was.is_helped and now.board.answer == was.board.answer)
+        and not (was.is_helped and play.stays_on_tray(was, now))
         and (command != :move(:hint) or was.board.is_asleep())
     }
   }

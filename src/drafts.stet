@@ -5,7 +5,8 @@ part of play
 // A board to go back to. It belongs to the tray that it was kept on.
 type Draft {
   board: Board,
-  // While another tray is in play, the step of the past at which this one was left.
+  // While another tray is in play, the step of the past at which this one was left. The answer
+  // couldn't tell which tray that is, since a later deal may have the very same one.
   left_at: Size? = none,
 }
 

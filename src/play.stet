@@ -55,6 +55,15 @@ pub type Play {
   claim @house < @board.round.houses() and @cursor < @board.round.beats()
   claim if @draft is some(kept) { kept.is_of_its_tray(@past, @board) }
 
+// A tray lasts from one deal to the next. Across one move or one deal, the answer tells whether it
+// is the same: a move keeps the answer, and a deal never has the tiles of the tray that it
+// replaces. That won't do over more steps, since a later deal can repeat an earlier tray exactly.
+// So a draft, which may wait through many deals, knows its tray by a step of the past
+// (`Draft.left_at`).
+pub spec fn stays_on_tray(before: Play, after: Play) -> Bool {
+  after.board.answer == before.board.answer
+}
+
 // The boards that undo goes back through, oldest first, and then the one in play.
 pub spec fn Play.history(self) -> [Board] { @past.map(earlier => earlier.board) + [@board] }
 
@@ -140,7 +149,7 @@ pub fn Play.make(edit self, move: Move) {
 
   // A tray is helped from a hint's first move on. One that undo brings back is as it was left.
   claim @is_helped
-    == if @board.answer == old @board.answer {
+    == if stays_on_tray(old self, self) {
       old @is_helped or (move is :hint and not (old @board).is_asleep())
     } else {
       (old self).helps()[@past.size]
@@ -170,7 +179,7 @@ pub fn Play.make(edit self, move: Move) {
   // The draft is the last board that was kept, for as long as its tray is in play.
   claim if move is :keep_draft {
     @drafted() == old @board
-  } else if @board.answer == old @board.answer and (old self).drafted() is not none {
+  } else if stays_on_tray(old self, self) and (old self).drafted() is not none {
     @drafted() == (old self).drafted()
   }
 
@@ -300,7 +309,7 @@ fn Play.clear(edit self) {
 fn Play.undo(edit self) {
   earlier = @past.pop() else return
 
-  // A new tray has other tiles, and so another answer.
+  // These boards are one step apart, so their answers tell their trays apart. See `stays_on_tray`.
   is_deal_undone = earlier.board.answer != @board.answer
 
   // A hint can't be unseen, so this changes only with the tray.
