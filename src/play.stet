@@ -8,7 +8,7 @@ import ./hints { Hint }
 import ./lamps { Lamp }
 import ./nights { Night }
 
-part drafts
+part drafts, proofs/play
 
 pub type Move =
   | up
@@ -135,10 +135,6 @@ pub fn Play.resume(night: Night, saved: Saved) -> Play? {
 // This night without the last move's notice, or the clash that was stepped to.
 pub spec fn Play.afresh(self) -> Play { Play { ..self, notice: none, chosen: none } }
 
-pub proof fn comes_back(night: Night, left: Play) {
-  claim if Play.resume(night, left.saved()) is some(back) { back == left.afresh() }
-}
-
 pub fn Play.make(edit self, move: Move) {
   claim is_fair(old self, move, self)
 
@@ -208,28 +204,6 @@ pub fn Play.swap_tray(edit self, take dealt: Board) {
   set_draft_aside(edit @draft, @past.size)
   @past.push(Frozen.of(left))
   self = Play { board: dealt, lamp: @lamp, past: @past, draft: @draft }
-}
-
-// One undo takes back all that going back to a draft moved, and leaves the draft.
-pub fn undoes_going_back(before: Play) -> Bool {
-  claim result
-
-  var played = copy before
-  played.make(:back_to_draft)
-  if played.snapshot() != before.snapshot() { played.make(:undo) }
-  played.snapshot() == before.snapshot()
-    and played.past == before.past
-    and played.draft == before.draft
-}
-
-// Undoing a new tray brings the old one's draft back with it.
-pub fn undo_returns_the_draft(before: Play, dealt: Board) -> Bool {
-  claim if dealt.answer != before.board.answer { result }
-
-  var played = copy before
-  played.swap_tray(dealt)
-  played.make(:undo)
-  played.drafted() == before.drafted()
 }
 
 fn Play.snapshot(self) -> Snapshot {
