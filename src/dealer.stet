@@ -64,23 +64,23 @@ fn scatter_markers(edit dealt: Board, edit rng: Rng) {
 
 // Fills beats in a random order, each with a tile that fits. Returns none at a dead end.
 fn compose(night: Night, edit rng: Rng) -> Round? {
-  var draft = Round.silent(night.chart, night.beats, night.lifts)
-  for house in 1..draft.houses() { draft.start_on(house, 1 + rng.below(night.beats - 1)) }
+  var partial = Round.silent(night.chart, night.beats, night.lifts)
+  for house in 1..partial.houses() { partial.start_on(house, 1 + rng.below(night.beats - 1)) }
 
   var places: List<Size> = List.filled_by(night.beats, place => place), placed = 0
   rng.shuffle(edit places)
   for place in places {
     fitting =
-      every_tile.filter(tile => has_room_for(draft, tile) and clashes.fits(draft, place, tile))
+      every_tile.filter(tile => has_room_for(partial, tile) and clashes.fits(partial, place, tile))
     chosen = rng.choice(fitting) else continue
-    draft.write(place, chosen)
+    partial.write(place, chosen)
     placed += 1
-    if placed == night.tiles { return draft }
+    if placed == night.tiles { return partial }
   }
 
   none
 }
 
-fn has_room_for(draft: Round, tile: Tile) -> Bool {
-  draft.melody.count(slot => slot == tile) < max_copies
+fn has_room_for(partial: Round, tile: Tile) -> Bool {
+  partial.melody.count(slot => slot == tile) < max_copies
 }

@@ -59,8 +59,9 @@ spec fn moved_before(laid: [Tile?], melody: [Tile?], end: Int) -> Int {
 // Fills the melody a place at a time, and backs out of dead ends.
 type Search {
   wanted: List<Tile?>,
-  draft: Round,
-  // The tiles and rests that the draft has yet to use.
+  // The round as far as it has been filled.
+  partial: Round,
+  // The tiles and rests that the partial round has yet to use.
   unused: List<Tile?>,
   best: List<Tile?>? = none,
   // How many of the player's tiles `best` moves. It starts above any real count.
@@ -73,12 +74,12 @@ pub fn closest_melody(puzzle: Board) -> Melody? {
   claim (result is none) == must_slide(puzzle)
   claim if result is some(closest) { is_closest(puzzle, closest) }
 
-  var draft = copy puzzle.round
-  for place in 0..draft.beats() { draft.write(place, none) }
+  var partial = copy puzzle.round
+  for place in 0..partial.beats() { partial.write(place, none) }
 
   var search = Search {
     wanted: puzzle.round.melody,
-    draft,
+    partial,
     // Sorted, so that equal tiles are side by side, and only one of them is tried.
     unused: puzzle.answer.melody.sorted_by(slot => slot else 0),
     fewest_moved: puzzle.round.beats() + 1,
@@ -100,8 +101,8 @@ fn Search.fill_from(edit self, place: Size, moved: Int) {
   }
 
   spec start = self
-  if place == @draft.beats() {
-    (@best, @fewest_moved) = (@draft.melody, moved)
+  if place == @partial.beats() {
+    (@best, @fewest_moved) = (@partial.melody, moved)
     return
   }
 
@@ -118,13 +119,13 @@ fn Search.fill_from(edit self, place: Size, moved: Int) {
     is_repeat = index > 0 and @unused[index - 1] == slot
     cost = if @wanted[place] is none or @wanted[place] == slot { 0 } else { 1 }
     if is_repeat or moved + cost >= @fewest_moved { continue }
-    if slot is some(tile) and not clashes.fits(@draft, place, tile) { continue }
+    if slot is some(tile) and not clashes.fits(@partial, place, tile) { continue }
 
     @unused.remove(index)
-    @draft.write(place, slot)
+    @partial.write(place, slot)
     proof step_narrows(start, self, place, moved, index)
     @fill_from(place + 1, moved + cost)
-    @draft.write(place, none)
+    @partial.write(place, none)
     @unused.insert(index, slot)
   }
 }

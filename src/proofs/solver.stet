@@ -1,27 +1,31 @@
 // Why the search finds the closest working melody.
 part of solver
 
-// The draft is filled as far as `place` with tiles that agree, and the other tiles are unused.
+// The partial round is filled as far as `place` with tiles that agree, and the other tiles are
+// unused.
 spec fn Search.is_at(self, place: Size, moved: Int) -> Bool {
-  @wanted.size == @draft.beats()
-    and place + @unused.size == @draft.beats()
-    and (every later in place..@draft.beats() { @draft.melody[later] is none })
-    and works(voices_of(@draft), @draft.melody)
-    and moved == moved_before(@wanted, @draft.melody, place)
+  @wanted.size == @partial.beats()
+    and place + @unused.size == @partial.beats()
+    and (every later in place..@partial.beats() { @partial.melody[later] is none })
+    and works(voices_of(@partial), @partial.melody)
+    and moved == moved_before(@wanted, @partial.melody, place)
 }
 
-// This melody works, begins as the draft does, and goes on with the unused tiles.
+// This melody works, begins as the partial round does, and goes on with the unused tiles.
 spec fn Search.leads_to(self, place: Size, melody: [Tile?]) -> Bool {
-  melody.size == @draft.beats()
+  melody.size == @partial.beats()
     and place <= melody.size
-    and (every earlier in 0..place { melody[earlier] == @draft.melody[earlier] })
+    and (every earlier in 0..place { melody[earlier] == @partial.melody[earlier] })
     and is_permutation(melody[place..], @unused)
-    and works(voices_of(@draft), melody)
+    and works(voices_of(@partial), melody)
 }
 
-// Nothing has changed, unless `best` is now a better melody that the draft leads to.
+// Nothing has changed, unless `best` is now a better melody that the partial round leads to.
 spec fn Search.only_improves_on(self, start: Search, place: Size) -> Bool {
-  if @wanted != start.wanted or @draft != start.draft or @unused != start.unused { return false }
+  if @wanted != start.wanted or @partial != start.partial or @unused != start.unused {
+    return false
+  }
+
   if @fewest_moved == start.fewest_moved { return @best == start.best }
 
   @best is some(found)
@@ -30,33 +34,33 @@ spec fn Search.only_improves_on(self, start: Search, place: Size) -> Bool {
     and @fewest_moved < start.fewest_moved
 }
 
-// A melody that the draft leads to goes on with an unused slot, which fits, and costs no more than
-// the whole melody does. So the search never skips the way to a better one.
+// A melody that the partial round leads to goes on with an unused slot, which fits, and costs no
+// more than the whole melody does. So the search never skips the way to a better one.
 proof fn next_slot_is_tried(search: Search, place: Size, moved: Int) {
-  require search.is_at(place, moved), place < search.draft.beats()
+  require search.is_at(place, moved), place < search.partial.beats()
   claim every melody: Melody {
     if search.leads_to(place, melody) {
       search.unused.has(melody[place])
         and moved + Int(is_moved(search.wanted, melody, place))
           <= tiles_moved(search.wanted, melody)
         and if melody[place] is some(tile) {
-          agrees_with_all(voices_of(search.draft), search.draft.melody, place, tile)
+          agrees_with_all(voices_of(search.partial), search.partial.melody, place, tile)
         }
     }
   }
 }
 
-// Writing one unused slot in the draft leaves just the melodies that have it at that place.
+// Writing one unused slot in the partial round leaves just the melodies that have it at that place.
 proof fn step_narrows(before: Search, after: Search, place: Size, moved: Int, index: Size) {
   require before.is_at(place, moved), index < before.unused.size
   require if before.unused[index] is some(tile) {
-    agrees_with_all(voices_of(before.draft), before.draft.melody, place, tile)
+    agrees_with_all(voices_of(before.partial), before.partial.melody, place, tile)
   }
 
-  require after.wanted == before.wanted, voices_of(after.draft) == voices_of(before.draft)
-  require after.draft.melody == before.draft.melody.with_item_at(place, before.unused[index])
+  require after.wanted == before.wanted, voices_of(after.partial) == voices_of(before.partial)
+  require after.partial.melody == before.partial.melody.with_item_at(place, before.unused[index])
   require after.unused == before.unused.without(index)
-  claim after.is_at(place + 1, moved + Int(is_moved(after.wanted, after.draft.melody, place)))
+  claim after.is_at(place + 1, moved + Int(is_moved(after.wanted, after.partial.melody, place)))
   claim every melody: Melody {
     after.leads_to(place + 1, melody)
       == (before.leads_to(place, melody) and melody[place] == before.unused[index])
