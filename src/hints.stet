@@ -9,11 +9,12 @@ import ./solver { Melody, keeps, must_slide, solves }
 // A house whose marker was in the way of another, and the beat on which it joins instead.
 pub data Displaced { house: Size, beat: Size }
 
+// The first two both move a marker, and may make the very same move. They differ in their reason.
 pub type Hint =
   // No melody works with the markers where they are.
-  | start_on(house: Size, beat: Size, displaced: Displaced?)
+  | unblock_melody(house: Size, beat: Size, displaced: Displaced?)
   // Some melody works with the markers where they are, but the tiles that are laid need this slide.
-  | slide(house: Size, beat: Size)
+  | rescue_tiles(house: Size, beat: Size)
   // The tiles that are laid can't all stay, with the markers where they are or after one slide.
   | take_back(place: Size, tile: Tile)
   | lay(place: Size, tile: Tile)
@@ -61,7 +62,7 @@ pub fn next(puzzle: Board) -> Hint? {
   claim if result is some(hint) { hint.suits(puzzle) }
 
   // A marker moves only if the tiles can't all stay without that.
-  claim if result is some(:start_on(house, beat, _) | :slide(house, beat)) {
+  claim if result is some(:unblock_melody(house, beat, _) | :rescue_tiles(house, beat)) {
     0 < house < puzzle.round.houses()
       and 0 < beat < puzzle.round.beats()
       and puzzle.round.delays[house] != beat
@@ -69,13 +70,14 @@ pub fn next(puzzle: Board) -> Hint? {
   }
 
   // If one slide can save all that the player has laid, the hint makes the first such slide.
-  claim if result is some(:start_on(house, beat, _) | :slide(house, beat)) and has_rescue(puzzle) {
+  claim if result is some(:unblock_melody(house, beat, _) | :rescue_tiles(house, beat))
+      and has_rescue(puzzle) {
     is_rescue(puzzle, house, beat) and has_no_rescue_before(puzzle, house, beat)
   }
 
   // The reason that's given for moving a marker is true.
-  claim (result is some(:start_on(_, _, _))) == must_slide(puzzle)
-  claim if result is some(:slide(house, beat)) { is_rescue(puzzle, house, beat) }
+  claim (result is some(:unblock_melody(_, _, _))) == must_slide(puzzle)
+  claim if result is some(:rescue_tiles(house, beat)) { is_rescue(puzzle, house, beat) }
 
   claim if result is some(:take_back(place, tile)) {
     place < puzzle.round.beats()
@@ -104,7 +106,7 @@ pub fn next(puzzle: Board) -> Hint? {
   goal = solver.closest_melody(puzzle) else return marker_hint(puzzle)
   for place, slot in puzzle.round.melody {
     if slot is some(tile) and goal[place] != tile {
-      if first_rescue(puzzle) is some((house, beat)) { return :slide(house, beat) }
+      if first_rescue(puzzle) is some((house, beat)) { return :rescue_tiles(house, beat) }
       return :take_back(place, tile)
     }
   }
@@ -122,13 +124,13 @@ pub fn next(puzzle: Board) -> Hint? {
 // Prefers a slide that saves the player's tiles. Failing that, it steps toward the answer's
 // markers.
 fn marker_hint(puzzle: Board) -> Hint {
-  if first_rescue(puzzle) is some((house, beat)) { return :start_on(house, beat, none) }
+  if first_rescue(puzzle) is some((house, beat)) { return :unblock_melody(house, beat, none) }
 
   for house, beat in puzzle.answer.delays {
     from = puzzle.round.delays[house]
     if from == beat { continue }
     displaced = puzzle.round.delays.find(beat).map(other => Displaced { house: other, beat: from })
-    return :start_on(house, beat, displaced)
+    return :unblock_melody(house, beat, displaced)
   }
 
   panic("the answer's melody works with the answer's markers")
@@ -180,12 +182,12 @@ fn can_finish(puzzle: Board) -> Bool {
 // The board has changed as the player is told that it did, and in no other way.
 pub spec fn Hint.leads(self, before: Round, after: Round) -> Bool {
   match self {
-    :start_on(house, beat, some(other)) => house < before.houses()
+    :unblock_melody(house, beat, some(other)) => house < before.houses()
       and before.delays.get(other.house) == beat
       and after.delays
         == before.delays.with_item_at(house, beat).with_item_at(other.house, other.beat)
       and after.melody == before.melody
-    :start_on(house, beat, none) | :slide(house, beat) => house < before.houses()
+    :unblock_melody(house, beat, none) | :rescue_tiles(house, beat) => house < before.houses()
       and after.delays == before.delays.with_item_at(house, beat)
       and after.melody == before.melody
     :take_back(place, _) => place < before.beats()
@@ -201,9 +203,9 @@ pub spec fn Hint.leads(self, before: Round, after: Round) -> Bool {
 pub spec fn Hint.suits(self, puzzle: Board) -> Bool {
   delays = puzzle.round.delays
   match self {
-    :start_on(house, beat, some(other)) =>
+    :unblock_melody(house, beat, some(other)) =>
       delays.get(other.house) == beat and delays.get(house) == other.beat
-    :start_on(_, beat, none) | :slide(_, beat) => not delays.has(beat)
+    :unblock_melody(_, beat, none) | :rescue_tiles(_, beat) => not delays.has(beat)
     :take_back(_, _) => true
     :lay(_, tile) => puzzle.tray.has(tile)
   }
@@ -215,7 +217,7 @@ pub fn Hint.follow(self, edit puzzle: Board) {
   claim @leads(old puzzle.round, puzzle.round)
 
   match self {
-    :start_on(house, beat, _) | :slide(house, beat) => puzzle.start_on(house, beat)
+    :unblock_melody(house, beat, _) | :rescue_tiles(house, beat) => puzzle.start_on(house, beat)
     :take_back(place, _) => puzzle.take_back(place)
     // allow(slow-guard): checking that the tile was dealt looks at a dozen tiles.
     :lay(place, tile) => puzzle.lay(place, tile)

@@ -19,7 +19,7 @@ fn follow_all(edit puzzle: Board) -> List<Hint> {
 
 test "a marker is moved only if no melody works without that" {
   stuck = Board.deal(round_of("1212", [(2, 0)])) else panic("it has no clash")
-  expect next(stuck) == :start_on(1, 2, none)
+  expect next(stuck) == :unblock_melody(1, 2, none)
 
   // These markers aren't the answer's, but they can be made to work.
   var puzzle = sample_board()
@@ -42,7 +42,7 @@ test "tiles that clash with nothing yet, but lead nowhere, are saved by a slide"
   puzzle.lay(1, 3)
   puzzle.lay(2, 3)
   expect clashes.find(puzzle.round).is_empty()
-  expect follow_all(edit puzzle) == [:slide(1, 4), :lay(4, 5), :lay(5, 5)]
+  expect follow_all(edit puzzle) == [:rescue_tiles(1, 4), :lay(4, 5), :lay(5, 5)]
 }
 
 test "a tile that clashes with nothing yet is taken back if it leads nowhere after any slide" {
@@ -56,7 +56,7 @@ test "a tile that clashes with nothing yet is taken back if it leads nowhere aft
 test "a melody that's one slide from sleep isn't torn up to suit the answer's markers" {
   var puzzle = Board.deal(round_of("121436", [(4, 2)])) else panic("it has no clash")
   for place, tile in [1, 2, 1, 6, 3, 4] { puzzle.lay(place, Tile(tile)) }
-  expect follow_all(edit puzzle) == [:start_on(1, 2, none)]
+  expect follow_all(edit puzzle) == [:unblock_melody(1, 2, none)]
   expect spelled(puzzle.round) == "121634" and puzzle.is_asleep()
 }
 
@@ -65,7 +65,7 @@ test "a slide saves the tiles even if another melody works where the markers sta
   for place, slot in copy puzzle.answer.melody { puzzle.lay(place, slot else panic("it's full")) }
   puzzle.start_on(1, 2)
   expect solver.closest_melody(puzzle) is not none
-  expect follow_all(edit puzzle) == [:slide(1, 4)] and puzzle.is_asleep()
+  expect follow_all(edit puzzle) == [:rescue_tiles(1, 4)] and puzzle.is_asleep()
 }
 
 test "once a tile is taken back, a slide can save the others" {
@@ -74,7 +74,7 @@ test "once a tile is taken back, a slide can save the others" {
   puzzle.lay(0, 4)
   for place, tile in [1, 2, 1, 6] { puzzle.lay(2 + place, Tile(tile)) }
   expect tiles_to_go(puzzle) == 2
-  expect follow_all(edit puzzle) == [:take_back(0, 4), :slide(1, 2), :lay(0, 3), :lay(1, 4)]
+  expect follow_all(edit puzzle) == [:take_back(0, 4), :rescue_tiles(1, 2), :lay(0, 3), :lay(1, 4)]
 }
 
 // How many of the laid tiles would have to go, with the markers where they stand.
@@ -88,7 +88,7 @@ fn tiles_to_go(puzzle: Board) -> Int {
   moved
 }
 
-fn expect_rescue(index: nights.Index, seed: u32, moves: [Move]) {
+fn expect_hints_reach_sleep(index: nights.Index, seed: u32, moves: [Move]) {
   var rng = random.new(seed), played = Play.new(dealer.deal(nights.all[index], edit rng))
   for move in moves { played.make(move) }
 
@@ -112,9 +112,10 @@ fn expect_rescue(index: nights.Index, seed: u32, moves: [Move]) {
 type ShortNight = Size where it < 7
 
 test "hints lead from any muddle to sleep" (index: ShortNight, seed: u32, moves: List<Move>) {
-  expect_rescue(index, seed, moves)
+  expect_hints_reach_sleep(index, seed, moves)
 }
 
 test "hints lead to sleep on the longest streets" {
-  expect_rescue(each(7, 8, 9), 1, [:lay(1), :lay(2), :lay(3), :lay(4), :lay(5), :lay(6), :lay(7)])
+  moves: List<Move> = [:lay(1), :lay(2), :lay(3), :lay(4), :lay(5), :lay(6), :lay(7)]
+  expect_hints_reach_sleep(each(7, 8, 9), 1, moves)
 }

@@ -72,7 +72,7 @@ fn origin(sung: Round, clash: Clash, singer: Singer) -> Text {
 
 fn notice_lines(notice: Notice) -> List<Text> {
   var lines: List<Text> = [notice_text(notice)]
-  if notice is :hinted(:start_on(_, _, some(other))) {
+  if notice is :hinted(:unblock_melody(_, _, some(other))) {
     lines.push(
       "{theme.residents[other.house]} was on that beat, and now joins on beat {other.beat + 1}."
     )
@@ -84,9 +84,9 @@ fn notice_lines(notice: Notice) -> List<Text> {
 fn notice_text(notice: Notice) -> Text {
   match notice {
     :no_such_tile(tile) => "There's no {tile} among tonight's tiles."
-    :hinted(:start_on(house, beat, _)) =>
+    :hinted(:unblock_melody(house, beat, _)) =>
       "No melody worked with those markers, so {joining(house, beat)}."
-    :hinted(:slide(house, beat)) =>
+    :hinted(:rescue_tiles(house, beat)) =>
       "Your tiles can all stay if one marker slides, so {joining(house, beat)}."
     :hinted(:take_back(place, tile)) =>
       "With those markers the tiles couldn't all stay, so the {tile} is taken off beat {place + 1}."

@@ -301,7 +301,7 @@ fn Play.take_hint(edit self) {
   @is_helped = true
   @notice = :hinted(hint)
   match hint {
-    :start_on(house, _, _) | :slide(house, _) => @house = house
+    :unblock_melody(house, _, _) | :rescue_tiles(house, _) => @house = house
     :take_back(place, _) | :lay(place, _) => (@house, @cursor, @touched) = (0, place, place)
   }
 }
