@@ -35,18 +35,23 @@ const key_guide: List<(Text, Text)> = [
   ("q", "quit"),
 ]
 
+// Each part begins where the one above it ends.
+const rules_top = 2
+const lamps_row = rules_top + rules.lines().size
+const keys_top = lamps_row + 1
+
 pub fn draw(edit page: Frame) {
   page.put(2, 0, "How to play", theme.bold(theme.plain))
-  for index, line in rules.lines() { page.put(2, 2 + index, line, theme.plain) }
+  for index, line in rules.lines() { page.put(2, rules_top + index, line, theme.plain) }
   for index, (lamp, meaning) in lamp_guide {
     (symbol, style) = theme.of_lamp(lamp)
-    page.put(4 + 24 * index, 11, symbol, style)
-    page.put(6 + 24 * index, 11, meaning, theme.plain)
+    page.put(4 + 24 * index, lamps_row, symbol, style)
+    page.put(6 + 24 * index, lamps_row, meaning, theme.plain)
   }
 
   for index, (key, meaning) in key_guide {
-    page.put(4, 12 + index, key, theme.lamp)
-    page.put(16, 12 + index, meaning, theme.plain)
+    page.put(4, keys_top + index, key, theme.lamp)
+    page.put(16, keys_top + index, meaning, theme.plain)
   }
 
   page.put(2, page.rows - 1, "Any key goes back to the street.", theme.faint)

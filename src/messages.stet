@@ -2,6 +2,7 @@
 import extra/tui { Run, Style }
 import ./app { App }
 import ./clashes { Clash, Singer }
+import ./hints { Hint }
 import ./nights
 import ./play { Notice }
 import ./round { Round }
@@ -71,30 +72,32 @@ fn origin(sung: Round, clash: Clash, singer: Singer) -> Text {
 }
 
 fn notice_lines(notice: Notice) -> List<Text> {
-  var lines: List<Text> = [notice_text(notice)]
-  if notice is :hinted(:unblock_melody(_, _, some(other))) {
-    lines.push(
-      "{theme.residents[other.house]} was on that beat, and now joins on beat {other.beat + 1}."
-    )
+  match notice {
+    :no_such_tile(tile) => ["There's no {tile} among tonight's tiles."]
+    :hinted(hint) => hint_lines(hint)
+    :draft_kept => ["Draft kept. b brings it back."]
+    :back_at_draft => ["Back to your draft."]
+    :no_draft => ["There's no draft to go back to. k keeps one."]
   }
-
-  lines
 }
 
-fn notice_text(notice: Notice) -> Text {
-  match notice {
-    :no_such_tile(tile) => "There's no {tile} among tonight's tiles."
-    :hinted(:unblock_melody(house, beat, _)) =>
-      "No melody worked with those markers, so {joining(house, beat)}."
-    :hinted(:rescue_tiles(house, beat)) =>
-      "Your tiles can all stay if one marker slides, so {joining(house, beat)}."
-    :hinted(:take_back(place, tile)) =>
-      "With those markers the tiles couldn't all stay, so the {tile} is taken off beat {place + 1}."
-    :hinted(:lay(place, tile)) =>
-      "The {tile} can go on beat {place + 1}. The rest can be finished from here."
-    :draft_kept => "Draft kept. b brings it back."
-    :back_at_draft => "Back to your draft."
-    :no_draft => "There's no draft to go back to. k keeps one."
+fn hint_lines(hint: Hint) -> List<Text> {
+  match hint {
+    :unblock_melody(house, beat, displaced) => {
+      reason = "No melody worked with those markers, so {joining(house, beat)}."
+      other = displaced else return [reason]
+      name = theme.residents[other.house]
+      [reason, "{name} was on that beat, and now joins on beat {other.beat + 1}."]
+    }
+    :rescue_tiles(house, beat) => [
+      "Your tiles can all stay if one marker slides, so {joining(house, beat)}.",
+    ]
+    :take_back(place, tile) => [
+      "With those markers the tiles couldn't all stay, so the {tile} is taken off beat {place + 1}.",
+    ]
+    :lay(place, tile) => [
+      "The {tile} can go on beat {place + 1}. The rest can be finished from here.",
+    ]
   }
 }
 

@@ -24,12 +24,12 @@ test "the longest explanation fits the screen" {
 }
 
 test "a hint's words name its house or its tile, and its beat" {
-  expect notice_text(:hinted(:unblock_melody(3, 10, none)))
-    == "No melody worked with those markers, so Dev now joins on beat 11."
-  expect notice_text(:hinted(:rescue_tiles(2, 11)))
-    == "Your tiles can all stay if one marker slides, so Cleo now joins on beat 12."
-  expect notice_text(:hinted(:take_back(11, 3)))
-    == "With those markers the tiles couldn't all stay, so the 3 is taken off beat 12."
-  expect notice_text(:hinted(:lay(8, 7)))
-    == "The 7 can go on beat 9. The rest can be finished from here."
+  expect notice_lines(:hinted(:unblock_melody(3, 10, none)))
+    == ["No melody worked with those markers, so Dev now joins on beat 11."]
+  expect notice_lines(:hinted(:rescue_tiles(2, 11)))
+    == ["Your tiles can all stay if one marker slides, so Cleo now joins on beat 12."]
+  expect notice_lines(:hinted(:take_back(11, 3)))
+    == ["With those markers the tiles couldn't all stay, so the 3 is taken off beat 12."]
+  expect notice_lines(:hinted(:lay(8, 7)))
+    == ["The 7 can go on beat 9. The rest can be finished from here."]
 }
