@@ -1,29 +1,46 @@
 # A Round Down the Street
 
-A silent musical tile puzzle for the terminal. Ada starts a looping lullaby, and each neighbor joins
-a few beats later, sometimes at a higher pitch. Lay the tiles in the melody and slide the neighbors'
-markers until every tile is used and no beat holds a clash, and the street falls asleep. There are
-ten nights, with new trays in each new game.
+This is a silent musical tile puzzle for the terminal. Ada starts a looping lullaby, and each
+neighbor sings the same melody a few beats later, sometimes at a higher pitch. Your job is to write
+a melody that agrees with its own echoes, so that the street falls asleep. There are ten nights,
+which get harder on the whole, and each new game deals new trays of tiles.
 
-```
-    beat       1    2    3    4    5    6
-              ▼A────────────────────────B─
-  > Ada      [ 1 ]  3    ·    ·    ·    5
-              ┄┄┄┄┄▼A─────────────────────
-    Bo         5  ( 1!)  3    ·    ·    ·
-              ┄┄┄┄┄┄B┄┄┄▼─────────────────
-    Cleo +2    ·    7! ( 3 )  5    ·    ·
-                    ×
-```
-Here Bo's 1 clashes with Cleo's 7. The letters trace them to the melody's first tile and its last,
-which Cleo has raised by 2 and carried round the loop's end.
-
-## Running it
-It needs a UTF-8 terminal of at least 80×24, and can be played without color.
+## Your first night
+You need Stet to build the game, and a UTF-8 terminal of at least 80×24 to play it. It can be played
+without color. These commands start a practice game, which isn't saved:
 
     stet build
-    tmp/main
-    tmp/main --night 4 --seed 7    # start on night 4, with the same trays each time and no save
+    tmp/main --seed 7
+
+The tray holds the tiles 2, 2, 6 and 7. Type `67`, and this is what you see under the houses:
+
+```
+    beat     ♪ 1    2    3    4
+              ▼B────A───────────
+  > Ada        6    7! [ · ]  ·
+              ┄┄┄┄┄▼B───────────
+    Bo         ·    6!   7  ( · )
+                    ×
+    tray       2   2                          sweet gaps 0   2   4 5
+    fits [ ]   ✓   ✓                          sour gaps    1   3     6
+
+  Clash 1 of 1, on beat 2: 7 against 6 is a gap of 1.
+  A Ada sings the 7 from beat 2.
+  B Bo sings the 6 from beat 1.
+```
+
+The ♪ moves along as the street sings. Bo joins at his marker, the ▼, so he sings your 6 while Ada
+sings your 7. The gap between those pitches is 1, which the chart calls sour, so the two notes
+clash. The letters A and B trace them back to your tiles.
+
+Press `c` to clear the melody, and type `2627`. The street falls asleep, and the night wins its
+star. Press Enter to walk on, or `q` to quit. To play a game that's saved, run `tmp/main` by itself.
+
+## How to play
+Lay the tiles and slide the neighbors' markers until every tile is used and no beat holds a clash.
+Any arrangement that does so wins. An empty beat is a rest, which clashes with nothing, and later
+trays have fewer tiles than beats. A ✓ means that a tile wouldn't clash at the cursor, but not that
+it leads to an answer. You can visit the nights in any order, and each is kept as you left it.
 
 | Key | What it does |
 |-|-|
@@ -32,22 +49,26 @@ It needs a UTF-8 terminal of at least 80×24, and can be played without color.
 | ↑ ↓ | Picks a house |
 | ← → | Moves along the melody, or slides a neighbor's marker |
 | Tab | Traces the next clash to its two tiles |
-| u, h, c | Undoes, gives a hint, clears the melody |
+| u | Undoes the last change to the board, even a hint or a new tray |
+| h, c | Gives a hint, clears the melody |
 | k, b | Keeps the melody and the markers as a draft, goes back to it |
-| n, p, t | Next night, previous night, another tray for tonight |
+| n, p, t | Goes to the next night, goes to the previous one, deals another tray for tonight |
 | Enter | Walks on to the next • lamp, once the street is asleep |
-| ?, q | Shows the rules, quits |
+| ?, q | Shows the rules, quits without asking |
 
-A hint keeps the tiles that you've laid if it can, even if a marker has to slide for that. It looks
-for one slide, and never for two, so it may take back a tile that two slides would have saved.
+A hint makes one move for you. It keeps the tiles that you've laid if it can, even if a marker has
+to slide for that. It never looks for two slides, so it may take back a tile that two would save.
 
-Each night has one draft, which is saved with the game. Going back to it isn't a hint, and one u
-undoes it. A draft belongs to its tray, so after t there's none to go back to until you undo that.
-Undoing a t discards the tray that it dealt for good, along with any draft kept on it.
+Each night has one draft. Using it isn't a hint, and one u undoes going back to it. A draft belongs
+to its tray, so after t there's none to go back to until you undo that. Undoing a t discards the
+tray that it dealt for good, along with any draft kept on it.
 
 Each night's lamp, at the top of the screen, shows your best result there: `•` if its street has
 never slept, `z` if it has but only on trays that a hint helped, and `★` if it has with no hint.
 Undoing a hint doesn't take the help back, so press t for another tray to try for the star.
+
+If you paste text and the end of the paste never arrives from the terminal, the game swallows the
+keys that follow, even q.
 
 ## Your save
 The game saves itself to `.a-round-down-the-street` in your home folder, and you come back to the
@@ -72,101 +93,37 @@ over it, so it's safest to quit before you restore a backup. On a disk that has 
 can't tell that another game has the save open, and the same limit goes for that game's saves.
 
 ## What's proved
-The proofs stop at the game's state, so they don't cover keys, the screen and its words, or the disk.
-Where a rule says what a move does, it's only tested that the right command makes that move. The
-proofs take the charts as given, and don't say that the game never hangs or crashes.
+`stet prove` proves these rules of the game's state, and `stet prove --list-claims` gives them in
+full. The proofs take the charts as given, and don't say that the game never hangs or crashes.
 
-**The round**
-- Every house's notes are exactly the melody, moved by its own delay and pitch.
-- The game finds every pair of notes whose gap the chart calls sour, once each, and nothing else.
-  Each clash names the two different tiles that cause it, even across the loop's end.
-- A street counts as asleep exactly when every tile is used and no beat holds a clash.
-- A tile counts as fitting exactly when it and its echoes are a sweet gap from every note they meet.
-
-**Trays.** The game checks these on every deal, and it's proved that no deal can skip the checks.
-- Every tray has a working arrangement.
-- On a night whose markers have to move, no melody works where they begin. On other nights, one does.
-- Another tray never has the same tiles as the one that it replaces. It may repeat an earlier one.
-
-**Moves**
-- No move loses a tile or makes one. A night's tiles change only when you ask for another tray, or
-  undo that.
-- Undo goes back exactly one change to the board.
-- Laying a tile changes only its beat, or swaps that beat with one that held the same number.
-- A slide moves just that marker, to the nearest free beat in its direction.
-- The cursor and the picked house stay on the board.
-
-**Drafts**
-- Keeping a draft moves nothing, and gives undo nothing to do.
-- Going back puts the whole board as it was kept, picks Ada and puts the cursor on beat 1. One undo
-  restores the board, the picked house and the cursor. If there's no draft, or the board already
-  matches it, nothing moves and there's nothing to undo.
-- As long as you stay on its tray, a draft changes only when you keep another.
-- A new tray starts with no draft, and undoing the deal at once brings the old tray's draft back.
-- Neither keeping nor going back counts as a hint.
-
-**Hints**
-- There's a hint exactly when the street is awake, and it's the first of these that applies.
-  1. If your tiles can all stay with the markers where they stand, it lays a tile from the tray on
-     an empty beat, and the melody can still be finished.
-  2. If moving one marker to a free beat lets them all stay, it makes that slide. Of several, it
-     picks the house nearest the top, and then the earliest beat.
-  3. If no melody works where the markers stand, it moves a marker.
-  4. It finds a working melody that moves the fewest of your tiles, and takes back one of those.
-- The reason that a hint gives for moving a marker is true.
-- A hint makes the move that it reports, and no other. If two markers change places, it reports both.
-
-**Nights and lamps**
-- Each tray is dealt for its own night's street.
-- What you do on one night never changes another night's board, draft or lamp.
-- A tray is helped from a hint's first move on it, whatever you undo or clear. A new tray starts
-  unhelped, even if you've had hints on the same tiles before. One that undo brings back is as
-  helped as when you left it.
-- A lamp never goes backward. It changes only when its street is asleep, and becomes a star exactly
-  if that tray wasn't helped.
-- Walking on does nothing on a street that's awake. Otherwise it goes to the next night whose lamp
-  is `•`, if there is one.
-
-**Coming back**
-- Whatever a save holds, each board that's taken from it, even under undo, has a working arrangement
-  and its own night's street. That is checked at every start, and it's proved that no board can skip
-  the check.
-- A game that resumes is the one that was saved: the same night and trays to come, and each night's
-  board, cursor, picked house, record of help, lamp, draft and undo history.
-- Each night's part of a save reads back as it was written. That the whole save does, and that the
-  game accepts a good one, is only tested.
-- The game's record of what it last saved changes only when a save works, and is then what it was
-  asked to save. Telling its own file from another by that record is only tested.
+- Every house sings exactly the melody, moved by its own delay and pitch. The game finds every clash
+  and nothing else, and traces each to its two tiles, even across the loop's end. A street is asleep
+  exactly when every tile is used and no beat holds a clash.
+- Every tray, whether it's dealt or resumed, has a working arrangement. The game checks that each
+  time, and it's proved that no tray can skip the check.
+- No move loses a tile or makes one, and undo goes back exactly one change to the board. What you do
+  on one night never changes another.
+- Keeping a draft moves nothing. Going back restores the board as it was kept, and one undo takes
+  that back. A new tray starts with no draft.
+- There's a hint exactly when the street is awake, and it makes just the move that it reports. It
+  never takes back a tile that one slide would save, or moves a marker if your tiles can stay
+  without that.
+- A lamp never goes backward, and a tray that a hint helped never earns a star.
+- If a saved game resumes, it's the one that was saved, with its drafts and its undo history.
 
 ## What's only tested
-- Which command each key gives, and what that does beyond the rules above, such as which beat it
-  works on and where the cursor goes.
-- That the screen shows all this faithfully. On all ten nights, tests read back the notes, markers,
-  cursor, ×, letters, tray, ticks, chart and the words that explain a clash, and compare them with
-  their own working of the rules. They also check that the tiles, the clashes and the chart keep
-  their colors. Other colors aren't tested.
-- Which gaps each chart has, which nights ask for markers that have to move, and a tray's size.
-- That dealing finishes, that the keys can reach the answer, and that night 10 is much harder than
-  night 2. The nights between don't rise steadily.
-- That hint after hint ends in sleep, and takes back no more tiles than would have to go with the
-  markers as they stood when it took the first.
-- That a hint's words on the screen give its reason, and name each marker or tile that it moved.
-- That the game takes no keys in a window that's too small, and that any key closes the help.
-- That the screen shows the lamps, the words for sleep, and the words for k and b.
-- That a draft stays out of reach during play on other trays, even one with the same tiles, and is
-  still there when undo comes back to its own. Tests compare that with a plain model.
-- That a save from before there were drafts still opens.
-- That the same keys give the same boards and lamps after coming back, and t the same trays.
-- All that's done with the file: which one is used, when it's saved, what's refused, and that one
-  which can't be opened is left alone. Tests run several games at once, and try signals, kills, a
-  full or failing disk and power cuts.
-- That the game writes over a save exactly when it's its own. Tests draw runs of saves, failures,
-  copies and deletions, and compare them with a plain model.
-- That leaving keeps the moves that you've seen with thousands of keys waiting, and that Ctrl-Z
-  saves first.
-- That a read-only save opens, in one game at a time. Read-only disks, network disks and those with
-  no locks are only simulated.
-- That after 5,000 changes, starting takes under a second, and laying a tile, k or b under a
-  tenth of one. Here they take about 0.02 s and 0.003 s.
+`stet test --thorough --scripts` checks the rest.
 
-A hint's speed is only measured by hand. On 48,000 boards of night 10, the slowest took 0.13 s.
+- The keys and the screen are only tested. On all ten nights, tests read the screen back and compare
+  it with their own working of the rules. Of the colors, they check only those of the tiles, the
+  clashes and the chart.
+- Tests check each night's chart and tray size, that dealing finishes, that the keys can reach the
+  answer, and that night 10 is much harder than night 2.
+- Tests check that hint after hint ends in sleep, and that a draft waits for its own tray through
+  any run of deals and undos.
+- All that's done with the save's file is only tested, including that a good or an older save opens,
+  and that the game writes over no save but its own. Tests try several games at once, signals,
+  kills, a failing disk and power cuts. Read-only disks, network disks and disks with no locks are
+  only simulated.
+- Tests check that the game is still quick after 5,000 changes. A hint's speed is only measured by
+  hand: on 48,000 boards of night 10, the slowest took 0.13 s.

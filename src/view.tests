@@ -18,6 +18,26 @@ test "the first screen has the tray, the chart and what to do" {
   expect screen.contains("Type a tile's number")
 }
 
+test "the README's first night runs as it's shown" {
+  var state = App.new(7, 0)
+  rows = screen_after(edit state, "67").lines().map(row => "{row.trim_end()}")
+  expect rows[8..20].join("\n") == """
+        beat     ♪ 1    2    3    4
+                  ▼B────A───────────
+      > Ada        6    7! [ · ]  ·
+                  ┄┄┄┄┄▼B───────────
+        Bo         ·    6!   7  ( · )
+                        ×
+        tray       2   2                          sweet gaps 0   2   4 5
+        fits [ ]   ✓   ✓                          sour gaps    1   3     6
+
+      Clash 1 of 1, on beat 2: 7 against 6 is a gap of 1.
+      A Ada sings the 7 from beat 2.
+      B Bo sings the 6 from beat 1.
+    """
+  expect screen_after(edit state, "c2627").contains("No hints: this night has its star.")
+}
+
 test "the chart is the night's own, and reaches its widest gap" {
   var state = App.new(1, 4)
   screen = screen_after(edit state, "")
